@@ -1,0 +1,16 @@
+# Notes
+
+## Open questions about the spec
+- **Does a label count before its prediction's grace period ends?** The spec doesn't say. If the source reports positives sooner than negatives, or only positives, counting them at once overstates the rates, since the young negatives are still left out. Waiting makes the map slower to follow drift. So each service has to choose, in `early_labels`, which has no default.
+- **Can a label say "negative"?** Read literally, "counts as a negative only if it has no label" rules that out. We take the sentence to be about unlabeled predictions, as the spec's first line does, so a label can give either outcome.
+- **What if two labels for one prediction disagree?** The positive one wins, so that neither a repeat nor the order of delivery matters. A source can't take a positive back.
+- **May old predictions be forgotten?** The spec puts no limit on how late a label comes, so all are kept, in the log and in memory.
+
+## Rules that must always hold
+1. A higher score never gets a lower probability.
+2. Every probability is between 0 and 1.
+3. An unlabeled prediction never counts as a negative until its grace period has fully passed at the time of the refit.
+4. A label that arrives late replaces that negative.
+5. A label that's delivered twice counts once.
+6. The map is the best rising fit to the examples, each of which loses half its weight in a half-life.
+7. No logged prediction or delivered label is lost, even if a call fails or the service restarts.
