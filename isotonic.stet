@@ -1,0 +1,122 @@
+// Weighted isotonic regression: the rising step function that's closest to a set of outcomes.
+
+must only panic explicitly
+
+// Any finite number will do, since only the order of scores matters.
+pub type Score = F64 where it.is_finite()
+pub type Probability = F64 where 0.0 <= it <= 1.0
+pub type Weight = F64 where 0.0 < it <= 1.0
+pub type Outcome = negative | positive
+
+pub data Sample { score: Score, outcome: Outcome, weight: Weight }
+
+// A step runs from its score up to the next step's.
+pub data Step { from: Score, probability: Probability }
+
+// A map from scores to probabilities.
+pub type Curve { pub readonly steps: List<Step> }
+  claim @steps.size > 0
+  claim every j in 0..@steps.size {
+    every i in 0..j {
+      @steps[i].from < @steps[j].from and @steps[i].probability < @steps[j].probability
+    }
+  }
+
+// The first step also covers all the scores below it.
+pub fn Curve.probability(self, score: Score) -> Probability uses nothing {
+  steps_reached = @steps.partition_point(step => step.from <= score)
+  @steps[max(steps_reached - 1, 0)].probability
+}
+
+pub proof fn never_decreases(curve: Curve, low: Score, high: Score) {
+  require low <= high
+
+  claim curve.probability(low) <= curve.probability(high)
+}
+
+// Neighboring samples that share one probability, with the total weight of each outcome.
+type Pool { from: Score, positive: F64, negative: F64 }
+  claim @positive >= 0.0 and @negative >= 0.0 and (@positive > 0.0 or @negative > 0.0)
+
+fn Pool.of(sample: Sample) -> Pool {
+  match sample.outcome {
+    :positive => Pool { from: sample.score, positive: sample.weight, negative: 0.0 }
+    :negative => Pool { from: sample.score, positive: 0.0, negative: sample.weight }
+  }
+}
+
+fn Pool.joined(self, next: Pool) -> Pool {
+  Pool { from: @from, positive: @positive + next.positive, negative: @negative + next.negative }
+}
+
+fn Pool.rate(self) -> Probability {
+  total = @positive + @negative
+  if not total.is_finite() { panic("weights of at most 1 can't add up to infinity") }
+  prove 0.0 <= @positive / total <= 1.0
+  @positive / total
+}
+
+// Returns the curve with the least weighted squared error, by pooling adjacent violators.
+pub fn fit(take samples: List<Sample>) -> Curve? {
+  claim (result is none) == (old samples).is_empty()
+
+  if samples.is_empty() { return none }
+  ties = pools_by_score(samples)
+  var pools = List<Pool>()
+  for at, tied in ties {
+    invariant pools.is_empty() == (at == 0) and is_rising(pools)
+    invariant every pool in pools {
+      every later in ties[at..] { pool.from < later.from }
+    }
+
+    var pool = tied
+    while pools.last() is some(last) and last.rate() >= pool.rate() {
+      decreases pools.size
+      invariant is_rising(pools) and pool.from <= tied.from
+      invariant every earlier in pools { earlier.from < pool.from }
+
+      pool = last.joined(pool)
+      _ = pools.pop()
+    }
+
+    pools.push(pool)
+  }
+
+  Curve { steps: pools.map(pool => Step { from: pool.from, probability: pool.rate() }) }
+}
+
+spec fn is_rising(pools: [Pool]) -> Bool {
+  every j in 0..pools.size {
+    every i in 0..j {
+      pools[i].from < pools[j].from and pools[i].rate() < pools[j].rate()
+    }
+  }
+}
+
+// Returns a pool for each distinct score, in order. Ties have to be pooled before any rates are
+// compared, or the fit would depend on the order that they came in.
+fn pools_by_score(take samples: List<Sample>) -> List<Pool> {
+  claim result.is_empty() == (old samples).is_empty()
+  claim every j in 0..result.size {
+    every i in 0..j { result[i].from < result[j].from }
+  }
+
+  samples.sort_by(sample => sample.score)
+  var pools = List<Pool>()
+  for at, sample in samples {
+    invariant pools.is_empty() == (at == 0)
+    invariant every j in 0..pools.size {
+      every i in 0..j { pools[i].from < pools[j].from }
+    }
+
+    invariant at == 0 or pools[pools.size - 1].from == samples[at - 1].score
+
+    if edit pools.last() is some(last) and last.from == sample.score {
+      last = last.joined(Pool.of(sample))
+    } else {
+      pools.push(Pool.of(sample))
+    }
+  }
+
+  pools
+}
