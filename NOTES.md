@@ -14,3 +14,9 @@
 5. A label that's delivered twice counts once.
 6. The map is the best rising fit to the examples, each of which loses half its weight in a half-life.
 7. No logged prediction or delivered label is lost, even if a call fails or the service restarts.
+
+## Other rules that a user would notice
+- The first prediction that's logged with an id stands. A later one with that id is ignored, even if its score or time differs.
+- A grace period has fully passed at the very moment that it ends.
+- A prediction that's dated after the refit is left out of it, even if it has a label.
+- A label for an unknown id is kept, and counts if that prediction is logged later.

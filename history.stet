@@ -1,0 +1,130 @@
+// What's known about each prediction, and which of them count as examples at a given time.
+
+must only panic explicitly
+
+import ./isotonic { Outcome, Score }
+
+pub data Prediction { id: Text, score: Score, at: Moment }
+
+// The true outcome of the prediction that has this id.
+pub data Label { id: Text, outcome: Outcome }
+
+// What to do with a label whose prediction is still in its grace period.
+//
+// `count` uses it at once. That overstates the rates if positives are reported sooner than
+// negatives, or if only positives are. `hold` keeps it until the grace period ends, when the
+// unlabeled predictions of the same age count too.
+pub type EarlyLabels = count | hold
+
+pub type GracePeriod = Duration where it >= 0s
+pub type HalfLife = Duration where it > 0s
+
+pub data Policy { grace_period: GracePeriod, half_life: HalfLife, early_labels: EarlyLabels }
+
+// How a prediction counts in a refit. One that's pending is left out.
+pub type Standing = pending | labeled(Outcome) | presumed_negative
+
+// A prediction that's dated after `now` is always pending. Otherwise one bad date would outweigh
+// all the other examples.
+fn Policy.standing(self, made_at: Moment, label: Outcome?, now: Moment) -> Standing {
+  is_in_grace = now - made_at < @grace_period
+  outcome = label else return if is_in_grace { :pending } else { :presumed_negative }
+  if made_at > now or (is_in_grace and @early_labels is :hold) { return :pending }
+  :labeled(outcome)
+}
+
+type Scored { score: Score, at: Moment }
+
+// A label may arrive before its prediction is logged, so the two are kept apart.
+pub type History { predictions: Map<Text, Scored>, labels: Map<Text, Outcome> }
+
+pub fn History.new() -> History { History { predictions: Map(), labels: Map() } }
+
+// The first prediction with an id stands, so logging one again changes nothing.
+pub fn History.add_prediction(edit self, prediction: Prediction) {
+  spec scored = Scored { score: prediction.score, at: prediction.at }
+
+  claim identical(@labels, old @labels)
+  claim if (old @predictions).has(prediction.id) {
+    identical(@predictions, old @predictions)
+  } else {
+    @predictions.get(prediction.id) == scored
+  }
+
+  claim every other: Text {
+    other == prediction.id or identical(@predictions.get(other), (old @predictions).get(other))
+  }
+
+  if @predictions.has(prediction.id) { return }
+  @predictions[prediction.id] = Scored { score: prediction.score, at: prediction.at }
+}
+
+// If labels disagree then the positive one wins, so neither repeats nor their order can matter.
+pub fn History.add_label(edit self, label: Label) {
+  spec known = (old @labels).get(label.id)
+
+  claim identical(@predictions, old @predictions)
+  claim @labels.get(label.id) == if known == :positive { Outcome.positive } else { label.outcome }
+  claim every other: Text {
+    other == label.id or @labels.get(other) == (old @labels).get(other)
+  }
+
+  if label.outcome is :positive or not @labels.has(label.id) { @labels[label.id] = label.outcome }
+}
+
+// Returns none if no prediction has this id.
+pub fn History.standing(self, id: Str, policy: Policy, now: Moment) -> Standing? {
+  scored = try @predictions.get(id)
+  policy.standing(scored.at, @labels.get(id), now)
+}
+
+pub fn History.prediction_count(self) -> Size { @predictions.size }
+
+pub fn History.unmatched_label_count(self) -> Int {
+  @labels.count((id, _) => not @predictions.has(id))
+}
+
+// A prediction that counts in a refit.
+pub data Example { id: Str, score: Score, at: Moment, outcome: Outcome, is_presumed: Bool }
+
+pub fn History.examples(self, policy: Policy, now: Moment) -> List<Example> {
+  // Nothing is taken for a negative while its label may still be on the way.
+  claim every example in result {
+    @labels.has(example.id)
+      or (example.outcome is :negative and now - example.at >= policy.grace_period)
+  }
+
+  // A label always has the last word.
+  claim every example in result {
+    if @labels.get(example.id) is some(outcome) { example.outcome == outcome }
+  }
+
+  // Each example is a logged prediction, and none counts twice.
+  claim every example in result {
+    @predictions.get(example.id) == Scored { score: example.score, at: example.at }
+  }
+
+  claim every j in 0..result.size {
+    every i in 0..j { result[i].id != result[j].id }
+  }
+
+  // None is left out once its grace period has passed.
+  claim every id, scored in @predictions {
+    if now - scored.at >= policy.grace_period {
+      any example in result { example.id == id }
+    }
+  }
+
+  var examples = List<Example>()
+  for id, scored in @predictions {
+    (outcome, is_presumed) = match policy.standing(scored.at, @labels.get(id), now) {
+      :pending => continue
+      :labeled(labeled) => (labeled, false)
+      :presumed_negative => (Outcome.negative, true)
+    }
+
+    examples.push(Example { id, score: scored.score, at: scored.at, outcome, is_presumed })
+  }
+
+  examples
+}
