@@ -20,3 +20,4 @@
 - A grace period has fully passed at the very moment that it ends.
 - A prediction that's dated after the refit is left out of it, even if it has a label.
 - A label for an unknown id is kept, and counts if that prediction is logged later.
+- An example that's over 1,000 half-lives older than the newest one has no weight at all, though it's still in the counts.

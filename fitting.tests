@@ -1,0 +1,75 @@
+import ./history { Label, Prediction }
+import ./isotonic { Outcome, Score }
+
+const start = Moment.from_seconds(1_800_000_000)
+const policy = Policy { grace_period: 10h, half_life: 100h, early_labels: :count }
+
+// Each row is a prediction's score, how long after the start it was made, and its label.
+fn history_of(rows: [(Score, Duration, Outcome?)]) -> History {
+  var history = History.new()
+  for index, (score, offset, label) in rows {
+    history.add_prediction(Prediction { id: "{index}", score, at: start + offset })
+    if label is some(outcome) { history.add_label(Label { id: "{index}", outcome }) }
+  }
+
+  history
+}
+
+expect decayed_weight(0s, 1h) == 1.0
+expect decayed_weight(3h, 1h) == 0.125
+expect decayed_weight(30m, 1h) is some(weight) and weight.is_near(0.5.sqrt(), 1e-15)
+expect decayed_weight(1000h, 1h) == 1.0.ldexp(-1000)
+expect decayed_weight(1001h, 1h) is none
+
+test "there's no curve until a prediction counts" {
+  expect fit_history(history_of([(0.5, 0h, none)]), policy, start + 9h)
+    == Fit { at: start + 9h, curve: none, counts: Counts { pending: 1 } }
+}
+
+test "an example that's two half-lives older has a quarter of the weight, however late the refit" {
+  history = history_of([(0.5, 0h, :positive), (0.5, 200h, none)])
+  fit = fit_history(history, policy, start + each(210h, 1_000_000h))
+  expect fit.curve?.probability(0.5) == 0.2
+}
+
+test "an example that's too old to weigh is left out of the curve" {
+  history = history_of([(0.1, 0h, none), (0.9, 200_000h, :positive)])
+  expect fit_history(history, policy, start + 200_000h).curve?.probability(0.1) == 1.0
+}
+
+test "a labeled prediction with a date far in the future doesn't outweigh the rest" {
+  history = history_of([(0.5, 0h, none), (0.5, 900_000h, :positive)])
+  expect fit_history(history, policy, start + 10h).curve?.probability(0.5) == 0.0
+}
+
+test "the counts say how each prediction stands" {
+  var history = history_of([
+    (0.1, 0h, :positive),
+    (0.2, 0h, :negative),
+    (0.3, 9h, :negative),
+    (0.4, 0h, none),
+    (0.5, 0h, none),
+    (0.6, 0h, none),
+    (0.7, 9h, none),
+  ])
+
+  history.add_label(Label { id: "unknown", outcome: :positive })
+  expect fit_history(history, policy, start + 10h).counts == Counts {
+    labeled_positive: 1,
+    labeled_negative: 2,
+    presumed_negative: 3,
+    pending: 1,
+    unmatched_labels: 1,
+  }
+}
+
+test "there's a curve whenever a prediction counts, for any times and policy" (
+  predictions: List<Prediction>,
+  drawn: Policy,
+  now: Moment,
+) {
+  var history = History.new()
+  for prediction in predictions { history.add_prediction(prediction) }
+  fit = fit_history(history, drawn, now)
+  expect (fit.curve is none) == (fit.counts.presumed_negative == 0)
+}
