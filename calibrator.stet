@@ -1,7 +1,14 @@
 // Turns a model's raw scores into probabilities, when the true outcomes arrive late.
+//
+// Any task or process may `record` predictions in the log. A Calibrator follows that log and refits
+// from it. It knows nothing that isn't in the log, so a restart loses nothing.
 
 pub module
 
+must only panic explicitly
+
+import ./fitting
+import ./history { History }
 import ./isotonic
 
 pub type Score = isotonic.Score
@@ -9,3 +16,112 @@ pub type Probability = isotonic.Probability
 pub type Outcome = isotonic.Outcome
 pub type Curve = isotonic.Curve
 pub type Step = isotonic.Step
+pub type Prediction = history.Prediction
+pub type Label = history.Label
+pub type Policy = history.Policy
+pub type GracePeriod = history.GracePeriod
+pub type HalfLife = history.HalfLife
+pub type EarlyLabels = history.EarlyLabels
+pub type Standing = history.Standing
+pub type Fit = fitting.Fit
+pub type Counts = fitting.Counts
+
+pub type Entry = predictions(List<Prediction>)
+
+// `next` is the position to read from next, and `has_more` says that there are entries there now.
+pub data LogPage { entries: List<Entry>, next: Size, has_more: Bool }
+
+// An append-only log. An entry is saved whole or not at all, and it does no harm if it's saved
+// twice.
+pub port PredictionLog {
+  append(entry: Entry) keeps within 30s -> saved | failed(Text)
+
+  // The first position is 0, and the others mean whatever the provider likes, as long as they rise.
+  read(from: Size) readonly within 30s -> page(LogPage) | failed(Text)
+    guarded claim if result is :page(page) and page.has_more { page.next > from }
+}
+
+// Says what failed, and why. Every call of this package is safe to repeat after one of these.
+pub type Problem = prediction_log(Text) | canceled
+
+Problem is Shown {
+  fn text(self) -> Text {
+    match self {
+      :prediction_log(reason) => "the prediction log failed: {reason}"
+      :canceled => "the calibrator's task was canceled"
+    }
+  }
+}
+
+const no_answer = "no complete answer came in time"
+
+// Adds predictions to the log. The first one with an id stands, and later ones are ignored.
+pub fn record(take predictions: List<Prediction>) fails Problem uses PredictionLog {
+  if not predictions.is_empty() { save(:predictions(predictions)) }
+}
+
+fn save(entry: Entry) fails Problem {
+  claim if succeeds { PredictionLog.append returned :saved }
+
+  match PredictionLog.append(entry) {
+    :saved => {}
+    :failed(reason) => fail :prediction_log(reason)
+    :canceled => fail :canceled
+    :timed_out | :malformed | :cut_short(_) => fail :prediction_log(no_answer)
+  }
+}
+
+fn read_log(from: Size) -> LogPage fails Problem {
+  match PredictionLog.read(from) {
+    :page(page) => page
+    :failed(reason) => fail :prediction_log(reason)
+    :canceled => fail :canceled
+    :timed_out | :malformed | :cut_short(_) => fail :prediction_log(no_answer)
+  }
+}
+
+pub type Calibrator {
+  pub readonly policy: Policy,
+  pub readonly fit: Fit? = none,  // the latest one
+  known: History = History.new(),
+  log_position: Size = 0,
+}
+
+pub fn Calibrator.new(policy: Policy) -> Calibrator { Calibrator { policy } }
+
+// Returns none until a refit has found a prediction that counts.
+pub fn Calibrator.probability(self, score: Score) -> Probability? {
+  fit = try @fit
+  (try fit.curve).probability(score)
+}
+
+// Says how a prediction would count in a refit at this time, going by what has been read from the
+// log so far. Returns none if that doesn't have the prediction.
+pub fn Calibrator.standing(self, id: Str, now: Moment) -> Standing? {
+  @known.standing(id, @policy, now)
+}
+
+// Refits from what's in the log. If that can't be read, the previous fit stays.
+pub fn Calibrator.refit(edit self, now: Moment) -> Fit fails Problem uses PredictionLog.read {
+  claim if succeeds { identical(@fit, some(result)) } else { identical(@fit, old @fit) }
+
+  @catch_up()
+  fit = fitting.fit_history(@known, @policy, now)
+  @fit = fit
+  fit
+}
+
+fn Calibrator.catch_up(edit self) fails Problem {
+  loop {
+    page = read_log(@log_position)
+    for entry in page.entries { @apply(entry) }
+    @log_position = page.next
+    if not page.has_more { return }
+  }
+}
+
+fn Calibrator.apply(edit self, entry: Entry) {
+  match entry {
+    :predictions(predictions) => for prediction in predictions { @known.add_prediction(prediction) }
+  }
+}
