@@ -1,7 +1,8 @@
 // Turns a model's raw scores into probabilities, when the true outcomes arrive late.
 //
-// Any task or process may `record` predictions in the log. A Calibrator follows that log and refits
-// from it. It knows nothing that isn't in the log, so a restart loses nothing.
+// Any task or process may `record` predictions in the log. A Calibrator copies labels from their
+// source to the same log, and refits from it. It knows nothing that isn't in the log, so a restart
+// loses nothing.
 
 pub module
 
@@ -26,7 +27,19 @@ pub type Standing = history.Standing
 pub type Fit = fitting.Fit
 pub type Counts = fitting.Counts
 
-pub type Entry = predictions(List<Prediction>)
+// `cursor` stands for the place just after these labels, and `has_more` says that there are more
+// there now.
+pub data LabelPage { labels: List<Label>, cursor: Text, has_more: Bool }
+
+// A feed of labels in the order that they became known. It may repeat a label.
+pub port LabelSource {
+  // The first cursor is empty, and the others mean whatever the provider likes.
+  fetch(cursor: Str) readonly within 30s -> page(LabelPage) | failed(Text)
+}
+
+// Labels share an entry with their cursor, so that a crash can't keep the cursor and lose them.
+pub type Entry = predictions(List<Prediction>) | labels(Pulled)
+pub data Pulled { labels: List<Label>, cursor: Text }
 
 // `next` is the position to read from next, and `has_more` says that there are entries there now.
 pub data LogPage { entries: List<Entry>, next: Size, has_more: Bool }
@@ -42,12 +55,13 @@ pub port PredictionLog {
 }
 
 // Says what failed, and why. Every call of this package is safe to repeat after one of these.
-pub type Problem = prediction_log(Text) | canceled
+pub type Problem = prediction_log(Text) | label_source(Text) | canceled
 
 Problem is Shown {
   fn text(self) -> Text {
     match self {
       :prediction_log(reason) => "the prediction log failed: {reason}"
+      :label_source(reason) => "the label source failed: {reason}"
       :canceled => "the calibrator's task was canceled"
     }
   }
@@ -80,11 +94,21 @@ fn read_log(from: Size) -> LogPage fails Problem {
   }
 }
 
+fn fetch_labels(cursor: Str) -> LabelPage fails Problem {
+  match LabelSource.fetch(cursor) {
+    :page(page) => page
+    :failed(reason) => fail :label_source(reason)
+    :canceled => fail :canceled
+    :timed_out | :malformed | :cut_short(_) => fail :label_source(no_answer)
+  }
+}
+
 pub type Calibrator {
   pub readonly policy: Policy,
   pub readonly fit: Fit? = none,  // the latest one
   known: History = History.new(),
   log_position: Size = 0,
+  label_cursor: Text = "",
 }
 
 pub fn Calibrator.new(policy: Policy) -> Calibrator { Calibrator { policy } }
@@ -101,7 +125,43 @@ pub fn Calibrator.standing(self, id: Str, now: Moment) -> Standing? {
   @known.standing(id, @policy, now)
 }
 
-// Refits from what's in the log. If that can't be read, the previous fit stays.
+// Pulls labels and then refits. If the pull fails then the previous fit stays, since a refit would
+// take the labels that are stuck in the source for negatives.
+pub fn Calibrator.retrain(edit self, now: Moment) -> Fit fails Problem
+    uses LabelSource, PredictionLog {
+  claim before Calibrator.refit(_, _) { Calibrator.pull returned _ }
+  claim if succeeds { identical(@fit, some(result)) } else { identical(@fit, old @fit) }
+
+  @pull()
+  @refit(now)
+}
+
+// Copies every new label from the source to the log. If it fails, the next pull carries on from the
+// last page that was saved.
+pub fn Calibrator.pull(edit self) fails Problem uses LabelSource, PredictionLog {
+  claim if succeeds {
+    last LabelSource.fetch returned :page(page) and not page.has_more
+  }
+
+  @catch_up()
+  var cursor = copy @label_cursor, asked = Set<Text>()
+  loop {
+    if asked.has(cursor) { fail :label_source("its pages go round in a circle") }
+    asked.add(cursor)
+    page = fetch_labels(cursor)
+    if page.cursor != cursor or not page.labels.is_empty() {
+      save(:labels(Pulled { labels: page.labels, cursor: page.cursor }))
+    }
+
+    if not page.has_more { break }
+    cursor = page.cursor
+  }
+
+  @catch_up()
+}
+
+// Refits from what's in the log, without asking the label source. If the log can't be read, the
+// previous fit stays.
 pub fn Calibrator.refit(edit self, now: Moment) -> Fit fails Problem uses PredictionLog.read {
   claim if succeeds { identical(@fit, some(result)) } else { identical(@fit, old @fit) }
 
@@ -123,5 +183,9 @@ fn Calibrator.catch_up(edit self) fails Problem {
 fn Calibrator.apply(edit self, entry: Entry) {
   match entry {
     :predictions(predictions) => for prediction in predictions { @known.add_prediction(prediction) }
+    :labels(pulled) => {
+      for label in pulled.labels { @known.add_label(label) }
+      @label_cursor = pulled.cursor
+    }
   }
 }

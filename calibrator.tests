@@ -1,8 +1,12 @@
+import tasks
+
 with calibrator
 
 const policy = Policy { grace_period: 10h, half_life: 100h, early_labels: :count }
 
 fn predict(id: Str, score: Score = 0.5) { record([Prediction { id, score, at: Clock.now() }]) }
+
+fn wait(time: Duration) { _ = tasks.sleep(time) }
 
 test "a logged prediction becomes a negative when its grace period ends" {
   start = Clock.now()
@@ -42,4 +46,76 @@ test "the previous fit stays if the log can't be read" {
   PredictionLog.is_down = true
   expect model.refit(Clock.now() + 20h) fails :prediction_log("the stand-in is down")
   expect model.fit == fit
+}
+
+test "outcomes that come late, twice or never" {
+  at = Clock.now()
+  record(["late", "twice", "never"].map(id => Prediction { id, score: 0.5, at }))
+  LabelSource.send("late", :positive, :late(15h))
+  LabelSource.send("twice", :positive, :twice(1h, 12h))
+  LabelSource.send("never", :positive, :lost)
+  var model = Calibrator.new(policy)
+
+  wait(9h)
+  expect model.retrain(Clock.now()).counts == Counts { labeled_positive: 1, pending: 2 }
+
+  wait(4h)
+  expect model.retrain(Clock.now()).counts == Counts { labeled_positive: 1, presumed_negative: 2 }
+  expect model.standing("late", Clock.now()) == :presumed_negative
+  expect model.probability(0.5) == 1.0 / 3.0
+
+  wait(3h)
+  expect model.retrain(Clock.now()).counts == Counts { labeled_positive: 2, presumed_negative: 1 }
+  expect model.standing("late", Clock.now()) == :labeled(:positive)
+  expect model.probability(0.5) == 2.0 / 3.0
+  expect LabelSource.delivered.map(label => label.id) == ["twice", "twice", "late"]
+}
+
+test "a pull takes every page, and a restart carries on from the last one" {
+  LabelSource.page_size = 2
+  for n in 0..5 {
+    predict("{n}")
+    LabelSource.send("{n}", :positive, :late(0s))
+  }
+
+  var first = Calibrator.new(policy), restarted = Calibrator.new(policy)
+  now = Clock.now()
+  fit = first.retrain(now)
+  expect fit.counts == Counts { labeled_positive: 5 }
+  logged = PredictionLog.entries.size
+  expect restarted.retrain(now) == fit
+  expect LabelSource.fetch.calls.map(call => call.args.cursor) == ["", "2", "4", "5"]
+  expect PredictionLog.entries.size == logged
+}
+
+test "an outage of the label source doesn't turn its labels into negatives" {
+  predict("a")
+  LabelSource.send("a", :positive, :late(1h))
+  var model = Calibrator.new(policy)
+  fit = model.retrain(Clock.now())
+
+  wait(20h)
+  LabelSource.fetch.answer_next(each(:failed("down"), :timed_out, :malformed))
+  expect model.retrain(Clock.now()) fails :label_source(_)
+  expect model.fit == fit
+  expect model.retrain(Clock.now()).counts == Counts { labeled_positive: 1 }
+}
+
+test "labels that couldn't be saved are pulled again" {
+  predict("a")
+  LabelSource.send("a", :positive, :late(0s))
+  var model = Calibrator.new(policy)
+  PredictionLog.append.answer_next(:failed("full"))
+  expect model.pull() fails :prediction_log("full")
+  model.pull()
+  expect model.standing("a", Clock.now()) == :labeled(:positive)
+}
+
+test "a source whose pages go round in a circle is given up on" {
+  for cursor in ["x", "y", "x"] {
+    LabelSource.fetch.answer_next(:page(LabelPage { labels: [], cursor, has_more: true }))
+  }
+
+  var model = Calibrator.new(policy)
+  expect model.pull() fails :label_source("its pages go round in a circle")
 }
