@@ -109,6 +109,7 @@ pub type Calibrator {
   known: History = History.new(),
   log_position: Size = 0,
   label_cursor: Text = "",
+  retrained_at: Moment? = none,
 }
 
 pub fn Calibrator.new(policy: Policy) -> Calibrator { Calibrator { policy } }
@@ -125,6 +126,15 @@ pub fn Calibrator.standing(self, id: Str, now: Moment) -> Standing? {
   @known.standing(id, @policy, now)
 }
 
+// Retrains unless that last succeeded less than `interval` ago, and returns the new fit if it did.
+// Call it from any timer that ticks more often than that, so that a failure is soon tried again.
+pub fn Calibrator.retrain_if_due(edit self, now: Moment, interval: Duration) -> Fit? fails Problem
+    uses LabelSource, PredictionLog {
+  // If the clock has been set back, waiting for it to catch up could stop retraining for years.
+  if @retrained_at is some(last) and 0s <= now - last < interval { return none }
+  @retrain(now)
+}
+
 // Pulls labels and then refits. If the pull fails then the previous fit stays, since a refit would
 // take the labels that are stuck in the source for negatives.
 pub fn Calibrator.retrain(edit self, now: Moment) -> Fit fails Problem
@@ -133,7 +143,9 @@ pub fn Calibrator.retrain(edit self, now: Moment) -> Fit fails Problem
   claim if succeeds { identical(@fit, some(result)) } else { identical(@fit, old @fit) }
 
   @pull()
-  @refit(now)
+  fit = @refit(now)
+  @retrained_at = now
+  fit
 }
 
 // Copies every new label from the source to the log. If it fails, the next pull carries on from the

@@ -119,3 +119,24 @@ test "a source whose pages go round in a circle is given up on" {
   var model = Calibrator.new(policy)
   expect model.pull() fails :label_source("its pages go round in a circle")
 }
+
+test "an hourly timer retrains once an interval, and makes up for an outage as soon as it can" {
+  start = Clock.now()
+  var model = Calibrator.new(policy), retrained = List<Int>()
+  for hour in 0..24 {
+    LabelSource.is_down = 11 <= hour < 14
+    fit = model.retrain_if_due(start + 1h * hour, 6h) catch :label_source(_) { continue }
+    if fit is not none { retrained.push(hour) }
+  }
+
+  expect retrained == [0, 6, 14, 20]
+}
+
+test "neither a clock that was set back nor a refit puts off retraining" {
+  now = Clock.now()
+  var model = Calibrator.new(policy)
+  _ = model.retrain(now + 9000h)
+  expect model.retrain_if_due(now, 6h) is not none
+  _ = model.refit(now + 5h)
+  expect model.retrain_if_due(now + 6h, 6h) is not none
+}
