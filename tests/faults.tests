@@ -1,0 +1,51 @@
+// Runs scorers and trainers at the same time, while calls fail and the service crashes.
+
+import calibrator { Calibrator, Counts, LabelSource, Policy, Prediction }
+import sim
+import tasks
+
+const policy = Policy { grace_period: 1h, half_life: 100h, early_labels: :count }
+const ids: List<Text> = ["a", "b", "c"]
+
+fn prediction(id: Str) -> Prediction { Prediction { id, score: 0.5, at: Moment.epoch() } }
+
+test "no label is lost or counted twice, whatever fails" with calibrator {
+  LabelSource.page_size = 2
+  calibrator.record(ids.map(id => prediction(id)))
+  for id in ids { LabelSource.send(id, :positive, :twice(0s, 0s)) }
+  now = Clock.now()
+  _ = LabelSource.fetch("")  // This puts them in the feed, so a jump of the date can't delay them.
+
+  simulate(() => sim.with_crashes(() => {
+    _ = tasks.map_index(2, _ => {
+      var model = Calibrator.new(policy)
+      for _ in 0..2 {
+        // A retrain may fail, but one that succeeds has every label.
+        fit = model.retrain(now) catch _ { continue }
+        expect fit.counts == Counts { labeled_positive: 3 }
+      }
+    })
+  }))
+
+  var model = Calibrator.new(policy)
+  expect model.retrain(now).counts == Counts { labeled_positive: 3 }
+}
+
+test "a recorded prediction is kept, while others record and retrain" with calibrator {
+  now = Clock.now()
+  were_recorded = simulate(() => tasks.map(ids, id => {
+    calibrator.record([prediction(id)]) catch _ { return false }
+    var trainer = Calibrator.new(policy)
+    _ = trainer.retrain(now) catch _ { return true }
+    expect trainer.standing(id, now) == :presumed_negative
+    true
+  }))
+
+  // The scorers that were told of a failure try again, though their first try may have landed.
+  for index, id in ids {
+    if not were_recorded[index] { calibrator.record([prediction(id)]) }
+  }
+
+  var model = Calibrator.new(policy)
+  expect model.retrain(now).counts == Counts { presumed_negative: 3 }
+}
