@@ -21,3 +21,5 @@
 - A prediction that's dated after the refit is left out of it, even if it has a label.
 - A label for an unknown id is kept, and counts if that prediction is logged later.
 - An example that's over 1,000 half-lives older than the newest one has no weight at all, though it's still in the counts.
+- FolderLog ignores a last line that's torn, since a crash can leave one, and the next writer removes it. Any other bad line makes every read fail with its byte offset, until someone mends or deletes that line.
+- FolderLog refuses one batch of 1 GiB or more, since it couldn't read that back.

@@ -8,6 +8,7 @@ pub module
 
 must only panic explicitly
 
+import json { Json }
 import ./fitting
 import ./history { History }
 import ./isotonic
@@ -39,7 +40,9 @@ pub port LabelSource {
 
 // Labels share an entry with their cursor, so that a crash can't keep the cursor and lose them.
 pub type Entry = predictions(List<Prediction>) | labels(Pulled)
-pub data Pulled { labels: List<Label>, cursor: Text }
+pub data Pulled is Json { labels: List<Label>, cursor: Text }
+
+pub Entry is Json { is_saved = true }
 
 // `next` is the position to read from next, and `has_more` says that there are entries there now.
 pub data LogPage { entries: List<Entry>, next: Size, has_more: Bool }
@@ -50,7 +53,7 @@ pub port PredictionLog {
   append(entry: Entry) keeps within 30s -> saved | failed(Text)
 
   // The first position is 0, and the others mean whatever the provider likes, as long as they rise.
-  read(from: Size) readonly within 30s -> page(LogPage) | failed(Text)
+  read(from: Size) within 30s -> page(LogPage) | failed(Text)
     guarded claim if result is :page(page) and page.has_more { page.next > from }
 }
 

@@ -2,12 +2,13 @@
 
 must only panic explicitly
 
+import json { Json }
 import ./isotonic { Outcome, Score }
 
-pub data Prediction { id: Text, score: Score, at: Moment }
+pub data Prediction is Json { id: Text, score: Score, at: Moment }
 
 // The true outcome of the prediction that has this id.
-pub data Label { id: Text, outcome: Outcome }
+pub data Label is Json { id: Text, outcome: Outcome }
 
 // What to do with a label whose prediction is still in its grace period.
 //

@@ -2,11 +2,15 @@
 
 must only panic explicitly
 
+import json { Json }
+
 // Any finite number will do, since only the order of scores matters.
 pub type Score = F64 where it.is_finite()
 pub type Probability = F64 where 0.0 <= it <= 1.0
 pub type Weight = F64 where 0.0 < it <= 1.0
 pub type Outcome = negative | positive
+
+pub Outcome is Json
 
 pub data Sample { score: Score, outcome: Outcome, weight: Weight }
 

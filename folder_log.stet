@@ -1,0 +1,182 @@
+// A prediction log in a file, which several tasks and processes can share.
+//
+// Each entry is a line of JSON after its checksum. Writers take turns and sync each line, so a
+// crash can only tear the last one. That one was never confirmed, so it's ignored, and the next
+// writer cuts it off. A bad line anywhere else is damage, and reading fails there.
+
+pub module
+
+must only panic explicitly
+
+import crc
+import grants
+import io
+import json
+import system
+import tasks
+import ./calibrator { Entry, LogPage, PredictionLog }
+
+const file_name = "predictions.log"
+const page_bytes = 1 << 20  // A page is about this large, or one line if that's larger.
+const search_bytes = 4096
+const lock_retry_delay = 2ms
+
+pub type FolderLog { folder: grants.Writable }
+
+// The folder has to exist.
+pub fn FolderLog.new(take folder: grants.Writable) -> FolderLog { FolderLog { folder } }
+
+pub FolderLog is PredictionLog {
+  fn append(self, entry: Entry) -> PredictionLog.append uses files, tasks {
+    line = line_of(entry)
+
+    // It couldn't be read back, and would block every entry after it.
+    if line.size > json.max_size { return :failed("the batch is over {json.max_size} bytes") }
+    @folder.with_open(file_name, file => append_line(@folder, file, line.bytes)) catch e {
+      return if e.reason is :canceled { :canceled } else { :failed(e.unquoted()) }
+    }
+
+    :saved
+  }
+
+  fn read(self, from: Size) -> PredictionLog.read uses files, tasks {
+    (bytes, file_size) = @folder.with_open(
+      file_name,
+      durable: false,
+      file => read_lines(file, from),
+    ) catch e {
+      return if e.reason is :canceled { :canceled } else { :failed(e.unquoted()) }
+    }
+
+    page = page_of(bytes, from, file_size) catch e {
+      return :failed("{file_name} is damaged at byte {e.at}")
+    }
+
+    :page(page)
+  }
+}
+
+fn line_of(entry: Entry) -> Text {
+  body = json.encode(entry)
+  "{checksum(body.bytes)} {body}\n"
+}
+
+fn checksum(body: [u8]) -> Text { crc.crc32c(0, body).hex(8) }
+
+// Returns the JSON in a line, or none if the line is torn or damaged.
+fn body_of(line: [u8]) -> [u8]? {
+  (sum, rest) = (try line.strip_suffix("\n")).cut(' ')
+  body = try rest
+  if sum == checksum(body).bytes { body } else { none }
+}
+
+type Damage { at: Int }
+
+// `bytes` holds whole lines, and comes from the position `from` in the file.
+fn page_of(bytes: [u8], from: Size, file_size: Size) -> LogPage fails Damage {
+  require from + bytes.size <= file_size
+  claim if succeeds and result.has_more {
+    from < file_size and (bytes.is_empty() or result.next > from)
+  }
+
+  var entries = List<Entry>(), used = 0
+  while used < bytes.size {
+    decreases bytes.size - used
+
+    end = if bytes[used..].find('\n') is some(offset) { used + offset + 1 } else { bytes.size }
+    body = body_of(bytes[used..end]) else {
+      if from + end < file_size { fail Damage { at: from + used } }
+      return LogPage { entries, next: from + used, has_more: false }
+    }
+
+    entries.push(json.decode<Entry>(body) catch _ { fail Damage { at: from + used } })
+    used = end
+  }
+
+  LogPage { entries, next: from + used, has_more: from + used < file_size }
+}
+
+// Returns a page of lines, and the file's size.
+fn read_lines(file: grants.File, from: Size) -> (List<u8>, Size) fails io.Error {
+  claim if succeeds { from + result.0.size <= result.1 }
+  claim if succeeds and from < result.1 { result.0.size > 0 }
+
+  // Without the lock, this could read a line that its writer then takes back.
+  wait_for_lock(file, :shared)
+  size = size_of(file)
+  if from > size { fail file.error(:changed) }
+  end = end_of_line(file, min(from + page_bytes, size), size)
+  (read_range(file, from, end), size)
+}
+
+fn append_line(folder: grants.Writable, file: grants.File, line: [u8]) fails io.Error {
+  wait_for_lock(file, :exclusive)
+  size = size_of(file)
+  last_start = start_of_line(file, max(size - 1, 0))
+  end = if body_of(read_range(file, last_start, size)) is none { last_start } else { size }
+  if end < size { file.resize(end) }
+
+  // A writer may have been killed before its sync, and a power cut mustn't tear two lines.
+  file.sync()
+  {
+    file.write_at(end, line)
+    file.sync()
+  } catch e {
+    // After a failed sync, the line reads back but may never reach the disk, and `file` refuses
+    // every change. So a new handle takes the line back, while `file` still holds the lock.
+    folder.with_open(file_name, durable: false, reopened => reopened.resize(end))
+    fail e
+  }
+}
+
+// The lock lasts until the file is closed. The port's time limit ends the wait.
+fn wait_for_lock(file: grants.File, mode: system.Lock) fails io.Error {
+  loop {
+    file.lock(mode) catch io.Error { reason: :busy, .. } {
+      if tasks.sleep(lock_retry_delay) is not :woke { fail file.error(:canceled) }
+      continue
+    }
+
+    return
+  }
+}
+
+// Returns the position after the last newline that's before `at`, or 0 if there's none.
+fn start_of_line(file: grants.File, at: Size) -> Size fails io.Error {
+  var end: Size = at
+  while end > 0 {
+    decreases end
+
+    start = max(end - search_bytes, 0)
+    if read_range(file, start, end).find_last('\n') is some(offset) { return start + offset + 1 }
+    end = start
+  }
+
+  0
+}
+
+// Returns the position after the first newline from `at` on, or the file's size if there's none.
+fn end_of_line(file: grants.File, at: Size, size: Size) -> Size fails io.Error {
+  require at <= size
+  claim if succeeds { at <= result <= size }
+
+  for start in at..size by search_bytes {
+    piece = read_range(file, start, min(start + search_bytes, size))
+    if piece.find('\n') is some(offset) { return start + offset + 1 }
+  }
+
+  size
+}
+
+fn read_range(file: grants.File, start: Size, end: Size) -> List<u8> fails io.Error {
+  require start <= end
+  claim if succeeds { result.size == end - start }
+
+  var bytes = List.filled(end - start, u8(0))
+  if file.read_at(start, edit bytes) != bytes.size { fail file.error(:changed) }
+  bytes
+}
+
+fn size_of(file: grants.File) -> Size fails io.Error {
+  Size.of(file.size()) else fail file.error(:too_large)
+}

@@ -1,0 +1,158 @@
+import grants { fake_folder }
+import sim
+import system { Disk, FakeDisk, Fs }
+import unix { FileControl, FileInfo }
+import ./calibrator { Label, Prediction, Pulled }
+
+with Fs, Disk, FileInfo, FileControl = FakeDisk.new()
+with PredictionLog = FolderLog.new(fake_folder())
+
+fn entry(id: Str) -> Entry {
+  :predictions([Prediction { id, score: 0.25, at: Moment.from_seconds(1_800_000_000) }])
+}
+
+fn add(id: Str) { expect PredictionLog.append(entry(id)) == :saved }
+
+fn read_all() -> List<Entry> {
+  var entries = List<Entry>(), position: Size = 0
+  loop {
+    answer = PredictionLog.read(position)
+    :page(page) = answer else panic("the log can't be read: {answer}")
+    entries += page.entries
+    position = page.next
+    if not page.has_more { return entries }
+  }
+}
+
+fn contents() -> List<u8> { fake_folder().readable.read(file_name) }
+fn overwrite(bytes: [u8]) { fake_folder().save(file_name, bytes) }
+
+test "a new log is empty" { expect read_all().is_empty() }
+
+test "any entries read back as they were" (entries: List<Entry>) {
+  for one in entries.first_items(4) { expect PredictionLog.append(one) == :saved }
+  expect read_all() == entries.first_items(4)
+}
+
+test "the file has a line for each entry" {
+  add("a")
+  labels: Entry = :labels(Pulled { labels: [Label { id: "a", outcome: :positive }], cursor: "1" })
+  expect PredictionLog.append(labels) == :saved
+  expect contents().utf8_lossy().lines() == [
+    `5c65b6bf {"predictions":[{"id":"a","score":0.25,"at":"2027-01-15T08:00:00.000Z"}]}`,
+    `05be92bf {"labels":{"labels":[{"id":"a","outcome":"positive"}],"cursor":"1"}}`,
+  ]
+}
+
+test "lines that are longer than a page are read whole" {
+  ids = ["a".repeat(page_bytes), "b", "c".repeat(2 * search_bytes), "d"]
+  for id in ids { add(id) }
+  expect read_all() == ids.map(id => entry(id))
+}
+
+test "a last line that's cut anywhere is ignored, and then replaced" {
+  add("a")
+  whole = contents()
+  torn = line_of(entry("torn"))
+  for size in 0..torn.size {
+    overwrite(concat([whole, torn.bytes[..size]]))
+    expect read_all() == [entry("a")]
+    add("b")
+    expect read_all() == [entry("a"), entry("b")]
+  }
+}
+
+test "damage before the last line is reported, and is never cut off" {
+  for id in ["a", "b", "c"] { add(id) }
+  damaged = contents().replace(`"b"`, `"x"`)
+  overwrite(damaged)
+  add("d")
+  expect contents().starts_with(damaged)
+  expect PredictionLog.read(0)
+    == :failed("predictions.log is damaged at byte {line_of(entry("a")).size}")
+}
+
+test "a whole line that isn't an entry is damage, even at the end" {
+  overwrite("{checksum("[]")} []\n")
+  expect PredictionLog.read(0) == :failed("predictions.log is damaged at byte 0")
+}
+
+test "a log that has shrunk under its reader is reported" {
+  add("a")
+  expect PredictionLog.read(contents().size + 1) is :failed(_)
+}
+
+test "a lock that's never released ends in a timeout" {
+  fake_folder().with_open(file_name, file => {
+    file.lock(:exclusive)
+    expect PredictionLog.append(entry("a")) == :timed_out
+    expect PredictionLog.read(0) == :timed_out
+  })
+}
+
+test "writers at the same time all get their turn" {
+  ids: List<Text> = ["a", "b", "c"]
+  simulate(only: [], () => { _ = tasks.map(ids, id => add(id)) })
+  entries = read_all()
+  expect entries.size == 3 and ids.all(id => entries.has(entry(id)))
+}
+
+// Remembers which entries were confirmed, through a crash.
+port Confirmed {
+  add(id: Str)
+}
+
+shared type Confirmations { ids: List<Text> = [] }
+
+Confirmations is Confirmed {
+  fn add(edit self, id: Str) { @ids.push(id) }
+}
+
+test "a confirmed entry survives crashes, a failing disk and a power cut"
+    with Confirmed = Confirmations {} {
+  add("first")
+  simulate(() => sim.with_crashes(() => {
+    for id in ["a", "b".repeat(5000), "c"] {
+      if PredictionLog.append(entry(id)) is :saved { Confirmed.add(id) }
+    }
+  }))
+
+  Disk.restart(Sim.below(9))
+  add("last")
+  entries = read_all()
+  expect entries.first() == entry("first") and entries.last() == entry("last")
+  expect Confirmed.ids.all(id => entries.has(entry(id)))
+}
+
+test "a line whose sync failed is taken back, and doesn't spoil the next" {
+  add("first")
+  Disk.syncs_before_failure = 2  // These are the folder's, and the one before the write.
+  expect PredictionLog.append(entry("a".repeat(5000))) is :failed(_)
+  Disk.syncs_before_failure = none
+  add("last")
+  Disk.restart(0)
+  expect read_all() == [entry("first"), entry("last")]
+}
+
+test "extreme scores, dates and ids read back as they were" {
+  at = Moment.epoch() + each(1us, -1us, 1h * Int.max_value(), 1h * Int.min_value())
+  score = each(F64.max_value(), F64.from_bits(1), 0.1 + 0.2)
+  extreme: Entry = :predictions([Prediction { id: "\n\"\u{0}é", score, at }])
+  expect PredictionLog.append(extreme) == :saved
+  expect read_all() == [extreme]
+}
+
+test "a power cut at any point in a write leaves a log that works" {
+  add("first")
+  long = entry("a".repeat(9000))
+  Disk.power_loss_after = each(0..6)
+  was_confirmed = PredictionLog.append(long) is :saved
+  Disk.restart(each(0..9))
+  add("last")
+  entries = read_all()
+  if was_confirmed or entries.has(long) {
+    expect entries == [entry("first"), long, entry("last")]
+  } else {
+    expect entries == [entry("first"), entry("last")]
+  }
+}
