@@ -30,12 +30,12 @@ pub type Counts = fitting.Counts
 
 // `cursor` stands for the place just after these labels, and `has_more` says that there are more
 // there now.
-pub data LabelPage { labels: List<Label>, cursor: Text, has_more: Bool }
+pub data LabelPage is Json { labels: List<Label>, cursor: Text, has_more: Bool }
 
 // A feed of labels in the order that they became known. It may repeat a label.
 pub port LabelSource {
   // The first cursor is empty, and the others mean whatever the provider likes.
-  fetch(cursor: Str) readonly within 30s -> page(LabelPage) | failed(Text)
+  fetch(cursor: Str) within 30s -> page(LabelPage) | failed(Text)
 }
 
 // Labels share an entry with their cursor, so that a crash can't keep the cursor and lose them.

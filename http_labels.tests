@@ -1,0 +1,51 @@
+import grants { FakeSite }
+import web
+import ./calibrator { Calibrator, Label, Policy }
+
+with calibrator
+
+fn fetch_from(reply: web.SendResult) -> LabelSource.fetch {
+  with grants.Site = FakeSite { replies: [reply] }, LabelSource = HttpLabels {} {
+    LabelSource.fetch("")
+  }
+}
+
+test "a pull follows the service's cursors, which can't change the address" {
+  var site = FakeSite {
+    replies: [
+      web.reply(
+        200,
+        `{"labels":[{"id":"a","outcome":"positive"}],"cursor":"1&x=/","has_more":true}`,
+      ),
+      web.reply(200, `{"labels":[{"id":"b","outcome":"negative"}],"cursor":"2","has_more":false}`),
+    ],
+  }
+
+  var model = Calibrator.new(Policy { grace_period: 1h, half_life: 1h, early_labels: :count })
+  with grants.Site = edit site, LabelSource = HttpLabels {} {
+    expect model.retrain(Clock.now()).counts.unmatched_labels == 2
+  }
+
+  expect site.sent.map(request => request.path) == ["/labels?cursor=", "/labels?cursor=1%26x%3D%2F"]
+}
+
+test "a page may have fields that we don't know" {
+  body = `{"labels":[{"id":"a","outcome":"negative","by":"ann"}],"cursor":"1","has_more":false}`
+  expect fetch_from(web.reply(200, body)) == :page(LabelPage {
+    labels: [Label { id: "a", outcome: :negative }],
+    cursor: "1",
+    has_more: false,
+  })
+}
+
+test "an error or a bad page is never taken for an empty one" {
+  reply = each(
+    web.reply(404),
+    web.reply(503, `{"labels":[],"cursor":"1","has_more":false}`),
+    web.reply(200, `{"cursor":"1","has_more":false}`),
+    web.reply(200, `{"labels":[],"cursor":"1"}`),
+    web.reply(200, `{"labels":[{"id":"a","outcome":"maybe"}],"cursor":"1","has_more":false}`),
+  )
+
+  expect fetch_from(reply) is :failed(_)
+}
