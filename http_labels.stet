@@ -9,6 +9,7 @@ pub module
 must only panic explicitly
 
 import grants
+import tasks
 import ./calibrator { LabelPage, LabelSource }
 
 pub data HttpLabels {}
@@ -16,7 +17,7 @@ pub data HttpLabels {}
 pub HttpLabels is LabelSource {
   fn fetch(self, cursor: Str) -> LabelSource.fetch uses Clock, Site, tasks {
     page = grants.site("labels").get_json<LabelPage>("/labels?cursor={cursor}") catch e {
-      return :failed(e.operator_message())
+      return if tasks.is_canceled() { :canceled } else { :failed(e.operator_message()) }
     }
 
     :page(page)

@@ -49,3 +49,22 @@ test "an error or a bad page is never taken for an empty one" {
 
   expect fetch_from(reply) is :failed(_)
 }
+
+data SilentSite {}
+
+SilentSite is grants.Site {
+  fn send(self, _service: Str, _path: Str, _request: web.Request) -> grants.Site.send {
+    _ = tasks.sleep(24h)
+    :canceled
+  }
+}
+
+test "a silent service times out, and a canceled call isn't blamed on it" {
+  with grants.Site = SilentSite {}, LabelSource = HttpLabels {} {
+    expect LabelSource.fetch("") == :timed_out
+    _ = tasks.race(
+      () => { _ = tasks.sleep(1s) },
+      () => { expect LabelSource.fetch("") == :canceled },
+    )
+  }
+}
