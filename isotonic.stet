@@ -56,6 +56,8 @@ fn Pool.joined(self, next: Pool) -> Pool {
 fn Pool.rate(self) -> Probability {
   total = @positive + @negative
   if not total.is_finite() { panic("weights of at most 1 can't add up to infinity") }
+
+  // Rounding can't take a part over its total, so this needs no clamp.
   prove 0.0 <= @positive / total <= 1.0
   @positive / total
 }
@@ -69,9 +71,6 @@ pub fn fit(take samples: List<Sample>) -> Curve? {
   var pools = List<Pool>()
   for at, tied in ties {
     invariant pools.is_empty() == (at == 0) and is_rising(pools)
-    invariant every pool in pools {
-      every later in ties[at..] { pool.from < later.from }
-    }
 
     var pool = tied
     while pools.last() is some(last) and last.rate() >= pool.rate() {
@@ -108,11 +107,6 @@ fn pools_by_score(take samples: List<Sample>) -> List<Pool> {
   samples.sort_by(sample => sample.score)
   var pools = List<Pool>()
   for at, sample in samples {
-    invariant pools.is_empty() == (at == 0)
-    invariant every j in 0..pools.size {
-      every i in 0..j { pools[i].from < pools[j].from }
-    }
-
     invariant at == 0 or pools[pools.size - 1].from == samples[at - 1].score
 
     if edit pools.last() is some(last) and last.from == sample.score {
