@@ -119,8 +119,22 @@ pub fn Calibrator.new(policy: Policy) -> Calibrator { Calibrator { policy } }
 
 // Returns none until a refit has found a prediction that counts.
 pub fn Calibrator.probability(self, score: Score) -> Probability? {
+  claim if @fit is some(fit) and fit.curve is some(curve) {
+    result == curve.probability(score)
+  } else {
+    result is none
+  }
+
   fit = try @fit
   (try fit.curve).probability(score)
+}
+
+pub proof fn never_decreases(model: Calibrator, low: Score, high: Score) {
+  require low <= high
+
+  claim if model.probability(low) is some(lower) {
+    model.probability(high) is some(higher) and 0.0 <= lower <= higher <= 1.0
+  }
 }
 
 // Says how a prediction would count in a refit at this time, going by what has been read from the

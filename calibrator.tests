@@ -21,6 +21,23 @@ test "a logged prediction becomes a negative when its grace period ends" {
   expect model.probability(0.5) == 0.0
 }
 
+test "scores may be on any scale" {
+  unit = each(1e-300, 0.001, 1.0, 250.0, 1e300)
+  for n in -4..=4 {
+    predict("{n}", F64(n) * unit)
+    if n >= 2 or n == -1 { LabelSource.send("{n}", :positive, :late(0s)) }
+  }
+
+  var model = Calibrator.new(policy)
+  wait(10h)
+  _ = model.retrain(Clock.now())
+  scores = [-F64.max_value(), -2.0 * unit, -unit, 1.5 * unit, 2.0 * unit, F64.max_value()]
+  expected = [0.0, 0.0, 1.0 / 3.0, 1.0 / 3.0, 1.0, 1.0]
+  for at, score in scores {
+    expect model.probability(score) is some(probability) and probability.is_near(expected[at], 1e-6)
+  }
+}
+
 test "a refit reads every page of the log, and each only once" {
   var model = Calibrator.new(policy)
   for n in 0..20 { predict("{n}") }

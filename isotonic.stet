@@ -28,6 +28,13 @@ pub type Curve { pub readonly steps: List<Step> }
 
 // The first step also covers all the scores below it.
 pub fn Curve.probability(self, score: Score) -> Probability uses nothing {
+  claim if score < @steps[0].from { result == @steps[0].probability }
+  claim every i, step in @steps {
+    if step.from <= score and (i == @steps.size - 1 or score < @steps[i + 1].from) {
+      result == step.probability
+    }
+  }
+
   steps_reached = @steps.partition_point(step => step.from <= score)
   @steps[max(steps_reached - 1, 0)].probability
 }
