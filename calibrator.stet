@@ -114,8 +114,18 @@ pub type Calibrator {
   label_cursor: Text = "",
   retrained_at: Moment? = none,
 }
+  claim every method { @policy == old @policy }
 
-pub fn Calibrator.new(policy: Policy) -> Calibrator { Calibrator { policy } }
+pub fn Calibrator.new(policy: Policy) -> Calibrator {
+  claim result.policy == policy and result.fit is none
+
+  Calibrator { policy }
+}
+
+// Whether this is the fit of all that has been read, by the service's own policy and time.
+spec fn Calibrator.is_fit_at(self, fit: Fit, now: Moment) -> Bool {
+  identical(fit, fitting.fit_history(@known, @policy, now))
+}
 
 // Returns none until a refit has found a prediction that counts.
 pub fn Calibrator.probability(self, score: Score) -> Probability? {
@@ -140,6 +150,8 @@ pub proof fn never_decreases(model: Calibrator, low: Score, high: Score) {
 // Says how a prediction would count in a refit at this time, going by what has been read from the
 // log so far. Returns none if that doesn't have the prediction.
 pub fn Calibrator.standing(self, id: Str, now: Moment) -> Standing? {
+  claim result == @known.standing(id, @policy, now)
+
   @known.standing(id, @policy, now)
 }
 
@@ -147,6 +159,22 @@ pub fn Calibrator.standing(self, id: Str, now: Moment) -> Standing? {
 // Call it from any timer that ticks more often than that, so that a failure is soon tried again.
 pub fn Calibrator.retrain_if_due(edit self, now: Moment, interval: Duration) -> Fit? fails Problem
     uses LabelSource, PredictionLog {
+  spec is_recent = old @retrained_at is some(at) and at <= now and now - at < interval
+
+  claim if is_recent { succeeds and result is none and identical(self, old self) }
+  claim if succeeds and not is_recent {
+    result is some(fit)
+      and @is_fit_at(fit, now)
+      and identical(@fit, result)
+      and @retrained_at == now
+  }
+
+  claim if fails {
+    identical(@fit, old @fit) and @retrained_at == old @retrained_at
+  }
+
+  claim never uses Calibrator.refit except [Calibrator.retrain]
+
   // If the clock has been set back, waiting for it to catch up could stop retraining for years.
   if @retrained_at is some(last) and 0s <= now - last < interval { return none }
   @retrain(now)
@@ -158,6 +186,8 @@ pub fn Calibrator.retrain(edit self, now: Moment) -> Fit fails Problem
     uses LabelSource, PredictionLog {
   claim before Calibrator.refit(_, _) { Calibrator.pull returned _ }
   claim if succeeds { identical(@fit, some(result)) } else { identical(@fit, old @fit) }
+  claim if succeeds { @is_fit_at(result, now) }
+  claim @retrained_at == if succeeds { some(now) } else { old @retrained_at }
 
   @pull()
   fit = @refit(now)
@@ -193,6 +223,7 @@ pub fn Calibrator.pull(edit self) fails Problem uses LabelSource, PredictionLog 
 // previous fit stays.
 pub fn Calibrator.refit(edit self, now: Moment) -> Fit fails Problem uses PredictionLog.read {
   claim if succeeds { identical(@fit, some(result)) } else { identical(@fit, old @fit) }
+  claim if succeeds { @is_fit_at(result, now) }
 
   @catch_up()
   fit = fitting.fit_history(@known, @policy, now)

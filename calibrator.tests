@@ -21,6 +21,22 @@ test "a logged prediction becomes a negative when its grace period ends" {
   expect model.probability(0.5) == 0.0
 }
 
+test "no call cuts a grace period short, however long it is" {
+  grace_period = each(1us, 1s, 90 * 24h, 50 * 365 * 24h)
+  start = Clock.now()
+  record([Prediction { id: "a", score: 0.5, at: start }])
+  var model = Calibrator.new(Policy { ..policy, grace_period })
+
+  early = start + grace_period - 1us
+  expect model.refit(early).counts == Counts { pending: 1 }
+  expect model.retrain(early).counts == Counts { pending: 1 }
+  expect model.retrain_if_due(early, 0s)?.counts == Counts { pending: 1 }
+  expect model.standing("a", early) == :pending and model.probability(0.5) is none
+
+  expect model.retrain_if_due(early + 1us, 0s)?.counts == Counts { presumed_negative: 1 }
+  expect model.standing("a", early + 1us) == :presumed_negative
+}
+
 test "scores may be on any scale" {
   unit = each(1e-300, 0.001, 1.0, 250.0, 1e300)
   for n in -4..=4 {

@@ -22,6 +22,12 @@ pub data Counts {
 }
 
 pub fn fit_history(history: History, policy: Policy, now: Moment) -> Fit {
+  spec picked = history.examples(policy, now)
+
+  claim result.at == now
+  claim identical(result.curve, isotonic.fit(weighted(picked, policy.half_life)))
+  claim result.counts.presumed_negative == picked.count(example => example.is_presumed)
+
   examples = history.examples(policy, now)
   counts = Counts {
     labeled_positive: examples.count(example => example.outcome is :positive),

@@ -34,6 +34,11 @@ fn Policy.standing(self, made_at: Moment, label: Outcome?, now: Moment) -> Stand
   :labeled(outcome)
 }
 
+// Whether a prediction is in a refit. The claims judge the code by this, so the two share nothing.
+spec fn Policy.counts(self, made_at: Moment, is_labeled: Bool, now: Moment) -> Bool {
+  now - made_at >= @grace_period or (is_labeled and @early_labels is :count and made_at <= now)
+}
+
 type Scored { score: Score, at: Moment }
 
 // A label may arrive before its prediction is logged, so the two are kept apart.
@@ -75,6 +80,17 @@ pub fn History.add_label(edit self, label: Label) {
 
 // Returns none if no prediction has this id.
 pub fn History.standing(self, id: Str, policy: Policy, now: Moment) -> Standing? {
+  claim (result is none) == not @predictions.has(id)
+  claim if @predictions.get(id) is some(scored) {
+    if not policy.counts(scored.at, @labels.has(id), now) {
+      result == :pending
+    } else if @labels.get(id) is some(outcome) {
+      result == :labeled(outcome)
+    } else {
+      result == :presumed_negative
+    }
+  }
+
   scored = try @predictions.get(id)
   policy.standing(scored.at, @labels.get(id), now)
 }
@@ -112,6 +128,18 @@ pub fn History.examples(self, policy: Policy, now: Moment) -> List<Example> {
   // None is left out once its grace period has passed.
   claim every id, scored in @predictions {
     if now - scored.at >= policy.grace_period {
+      any example in result { example.id == id }
+    }
+  }
+
+  // Before that, only a label can bring one in, and only if the policy says so.
+  claim every example in result {
+    policy.counts(example.at, @labels.has(example.id), now)
+      and example.is_presumed == not @labels.has(example.id)
+  }
+
+  claim every id, scored in @predictions {
+    if policy.counts(scored.at, @labels.has(id), now) {
       any example in result { example.id == id }
     }
   }

@@ -6,10 +6,19 @@ import tasks
 
 // There are few of each, so that steps often share an id or a score, and land on a deadline.
 type Id = a | b | c | d | e
-type Level = Int where 0 <= it <= 2
-type Hours = Int where 0 <= it <= 4
-type Step = predict(Id, Level) | send(Id, Outcome, List<Hours>) | wait(Hours) | retrain | restart
+type Level = Int where -1 <= it <= 2
+type Ticks = Int where 0 <= it <= 4
+type Step = predict(Id, Level) | send(Id, Outcome, List<Ticks>) | wait(Ticks) | retrain | restart
 type Steps = List<Step> where it.size <= 40
+
+// The units of time and score, since small numbers alone would miss a limit on either. The
+// longest run has to fit in the test clock's 126 years.
+table Scale | tick: Duration | score_unit: F64 {
+  plain     | 1h             | 1.0
+  tiny      | 1ms            | 1e-9
+  monthly   | 720h           | 500.0
+  huge      | 5000h          | 1e100
+}
 
 data World { predictions: List<Prediction> = [], arrivals: List<(Moment, Label)> = [] }
 data Counted { score: F64, weight: F64, is_positive: Bool }
@@ -79,16 +88,23 @@ fn expect_agreement(edit model: Calibrator, world: World) {
   }
 }
 
-test "it agrees with a plain model" (steps: Steps, grace: Hours, holds: Bool) with calibrator {
+test "it agrees with a plain model" (steps: Steps, grace: Ticks, holds: Bool, scale: Scale)
+    with calibrator {
+  tick = scale.tick
   sim.set_max_delay(0ms)  // Calls take no time, so that a refit can land exactly on a deadline.
   early_labels: calibrator.EarlyLabels = if holds { :hold } else { :count }
-  policy = Policy { grace_period: 1h * grace, half_life: 3h, early_labels }
+  policy = Policy { grace_period: tick * grace, half_life: tick * 3, early_labels }
   var model = Calibrator.new(policy), world = World {}
   LabelSource.page_size = 2
   for step in steps {
     match step {
       :predict(id, level) => {
-        prediction = Prediction { id: id.name, score: F64(level), at: Clock.now() }
+        prediction = Prediction {
+          id: id.name,
+          score: F64(level) * scale.score_unit,
+          at: Clock.now(),
+        }
+
         calibrator.record([prediction])
         if not world.predictions.any(known => known.id == id.name) {
           world.predictions.push(prediction)
@@ -97,16 +113,16 @@ test "it agrees with a plain model" (steps: Steps, grace: Hours, holds: Bool) wi
       :send(id, outcome, delays) => {
         delivery: Delivery = match delays {
           [] => :lost
-          [delay] => :late(1h * delay)
-          [first, second, ..] => :twice(1h * first, 1h * second)
+          [delay] => :late(tick * delay)
+          [first, second, ..] => :twice(tick * first, tick * second)
         }
 
         LabelSource.send(id.name, outcome, delivery)
         for delay in delays.first_items(2) {
-          world.arrivals.push((Clock.now() + 1h * delay, Label { id: id.name, outcome }))
+          world.arrivals.push((Clock.now() + tick * delay, Label { id: id.name, outcome }))
         }
       }
-      :wait(hours) => _ = tasks.sleep(1h * hours)
+      :wait(ticks) => _ = tasks.sleep(tick * ticks)
       :retrain => expect_agreement(edit model, world)
       :restart => model = Calibrator.new(policy)
     }
