@@ -113,11 +113,59 @@ pub type Calibrator {
   log_position: Size = 0,
   label_cursor: Text = "",
   retrained_at: Moment? = none,
+  applied: ProofOnly<List<Entry>> = proof_only([]),  // the log, as far as it has been read
 }
   claim every method { @policy == old @policy }
 
+  // It knows every prediction and label in those entries, and no others.
+  claim identical(@known.added_predictions, @applied.flat_map(entry => predictions_in(entry)))
+  claim @known.added_labels == @applied.flat_map(entry => labels_in(entry))
+
+  // Its cursor is one that was saved, so it's never ahead of the labels in the log.
+  claim @label_cursor == last_cursor(@applied)
+
+  // Each call reads on from where the last one stopped. It applies all that it reads, even if it
+  // then fails, and nothing else.
+  claim every pub method {
+    identical(@applied, old @applied + entries_read())
+      and @log_position == read_up_to(old @log_position)
+  }
+
+spec fn predictions_in(entry: Entry) -> [Prediction] {
+  if entry is :predictions(predictions) { predictions } else { [] }
+}
+
+spec fn labels_in(entry: Entry) -> [Label] {
+  if entry is :labels(pulled) { pulled.labels } else { [] }
+}
+
+spec fn last_cursor(entries: [Entry]) -> Str {
+  last = entries.last() else return ""
+  if last is :labels(pulled) { pulled.cursor } else { last_cursor(entries[..entries.size - 1]) }
+}
+
+// The entries that the current call has read from the log so far.
+spec fn entries_read() -> [Entry] {
+  PredictionLog.read.calls.flat_map(call => if call.result is some(:page(page)) {
+    page.entries
+  } else {
+    []
+  })
+}
+
+// The position after those entries, if the call began at `start`.
+spec fn read_up_to(start: Size) -> Size {
+  answered = PredictionLog.read.calls.filter(call => call.result is some(:page(_)))
+  if answered.last() is some(call) and call.result is some(:page(page)) { page.next } else { start }
+}
+
+spec fn has_read_to_end() -> Bool {
+  last PredictionLog.read returned :page(page) and not page.has_more
+}
+
 pub fn Calibrator.new(policy: Policy) -> Calibrator {
   claim result.policy == policy and result.fit is none
+  claim result.applied.is_empty() and result.log_position == 0
 
   Calibrator { policy }
 }
@@ -202,6 +250,8 @@ pub fn Calibrator.pull(edit self) fails Problem uses LabelSource, PredictionLog 
     last LabelSource.fetch returned :page(page) and not page.has_more
   }
 
+  claim before PredictionLog.read(from) { from == read_up_to(old @log_position) }
+
   @catch_up()
   var cursor = copy @label_cursor, asked = Set<Text>()
   loop {
@@ -223,7 +273,8 @@ pub fn Calibrator.pull(edit self) fails Problem uses LabelSource, PredictionLog 
 // previous fit stays.
 pub fn Calibrator.refit(edit self, now: Moment) -> Fit fails Problem uses PredictionLog.read {
   claim if succeeds { identical(@fit, some(result)) } else { identical(@fit, old @fit) }
-  claim if succeeds { @is_fit_at(result, now) }
+  claim if succeeds { has_read_to_end() and @is_fit_at(result, now) }
+  claim before PredictionLog.read(from) { from == read_up_to(old @log_position) }
 
   @catch_up()
   fit = fitting.fit_history(@known, @policy, now)
@@ -232,15 +283,32 @@ pub fn Calibrator.refit(edit self, now: Moment) -> Fit fails Problem uses Predic
 }
 
 fn Calibrator.catch_up(edit self) fails Problem {
+  claim identical(@applied, old @applied + entries_read())
+  claim before PredictionLog.read(from) { from == read_up_to(old @log_position) }
+  claim @log_position == read_up_to(old @log_position)
+  claim if succeeds { has_read_to_end() }
+
   loop {
+    invariant identical(@applied, old @applied + entries_read())
+    invariant @log_position == read_up_to(old @log_position)
+
     page = read_log(@log_position)
-    for entry in page.entries { @apply(entry) }
+    spec earlier = @applied
+    for at, entry in page.entries {
+      invariant identical(@applied, earlier + page.entries[..at])
+
+      @apply(entry)
+    }
+
     @log_position = page.next
     if not page.has_more { return }
   }
 }
 
 fn Calibrator.apply(edit self, entry: Entry) {
+  claim identical(@applied, old @applied + [entry])
+
+  @applied = proof_only(@applied + [entry])
   match entry {
     :predictions(predictions) => for prediction in predictions { @known.add_prediction(prediction) }
     :labels(pulled) => {

@@ -63,6 +63,29 @@ test "a refit reads every page of the log, and each only once" {
   expect PredictionLog.read.calls.map(call => call.args.from) == [0, 8, 16, 20]
 }
 
+test "every prediction of a large batch counts, and every label of a large page" {
+  at = Clock.now()
+  record(List.filled_by(12_000, n => Prediction { id: "{n}", score: 0.5, at }))
+  labels = List.filled_by(9000, n => Label { id: "{n + 3000}", outcome: :positive })
+  LabelSource.fetch.answer_next(:page(LabelPage { labels, cursor: "end", has_more: false }))
+
+  var model = Calibrator.new(policy), restarted = Calibrator.new(policy)
+  fit = model.retrain(at + 10h)
+  expect fit.counts == Counts { labeled_positive: 9000, presumed_negative: 3000 }
+  expect model.probability(0.5) == 0.75
+  expect restarted.refit(at + 10h) == fit
+}
+
+test "a refit that fails partway through the log carries on from there" {
+  for n in 0..20 { predict("{n}") }
+  var model = Calibrator.new(policy)
+  PredictionLog.read.answer_next(PredictionLog.read(0))
+  PredictionLog.read.answer_next(each(:failed("down"), :timed_out, :malformed))
+  expect model.refit(Clock.now()) fails :prediction_log(_)
+  expect model.fit is none
+  expect model.refit(Clock.now()).counts == Counts { pending: 20 }
+}
+
 test "a prediction that may not have been saved is reported, and is safe to record again" {
   PredictionLog.append.answer_next(each(:failed("full"), :timed_out, :malformed))
   expect predict("a") fails :prediction_log(_)

@@ -42,9 +42,38 @@ spec fn Policy.counts(self, made_at: Moment, is_labeled: Bool, now: Moment) -> B
 type Scored { score: Score, at: Moment }
 
 // A label may arrive before its prediction is logged, so the two are kept apart.
-pub type History { predictions: Map<Text, Scored>, labels: Map<Text, Outcome> }
+pub type History {
+  predictions: Map<Text, Scored>,
+  labels: Map<Text, Outcome>,
+  pub readonly added_predictions: ProofOnly<List<Prediction>> = proof_only([]),
+  pub readonly added_labels: ProofOnly<List<Label>> = proof_only([]),
+}
+  // It has the first prediction that was added with each id, and no others.
+  claim every id: Text {
+    if @added_predictions.first_where(added => added.id == id) is some(first) {
+      @predictions.get(id) == Scored { score: first.score, at: first.at }
+    } else {
+      not @predictions.has(id)
+    }
+  }
 
-pub fn History.new() -> History { History { predictions: Map(), labels: Map() } }
+  // An id's outcome depends only on which labels were added, and not on how often or in what order.
+  claim every id: Text {
+    @labels.get(id)
+      == if @added_labels.has(Label { id, outcome: :positive }) {
+        some(Outcome.positive)
+      } else if @added_labels.has(Label { id, outcome: :negative }) {
+        some(Outcome.negative)
+      } else {
+        none
+      }
+  }
+
+pub fn History.new() -> History {
+  claim result.added_predictions.is_empty() and result.added_labels.is_empty()
+
+  History { predictions: Map(), labels: Map() }
+}
 
 // The first prediction with an id stands, so logging one again changes nothing.
 pub fn History.add_prediction(edit self, prediction: Prediction) {
@@ -61,6 +90,10 @@ pub fn History.add_prediction(edit self, prediction: Prediction) {
     other == prediction.id or identical(@predictions.get(other), (old @predictions).get(other))
   }
 
+  claim identical(@added_predictions, old @added_predictions + [prediction])
+  claim @added_labels == old @added_labels
+
+  @added_predictions = proof_only(@added_predictions + [prediction])
   if @predictions.has(prediction.id) { return }
   @predictions[prediction.id] = Scored { score: prediction.score, at: prediction.at }
 }
@@ -75,6 +108,10 @@ pub fn History.add_label(edit self, label: Label) {
     other == label.id or @labels.get(other) == (old @labels).get(other)
   }
 
+  claim @added_labels == old @added_labels + [label]
+  claim identical(@added_predictions, old @added_predictions)
+
+  @added_labels = proof_only(@added_labels + [label])
   if label.outcome is :positive or not @labels.has(label.id) { @labels[label.id] = label.outcome }
 }
 
