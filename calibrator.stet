@@ -74,6 +74,12 @@ const no_answer = "no complete answer came in time"
 
 // Adds predictions to the log. The first one with an id stands, and later ones are ignored.
 pub fn record(take predictions: List<Prediction>) fails Problem uses PredictionLog {
+  claim succeeds == ((old predictions).is_empty() or PredictionLog.append returned :saved)
+  claim (old predictions).is_empty() or PredictionLog.append called
+  claim before PredictionLog.append(entry) {
+    entry is :predictions(batch) and identical(batch, old predictions)
+  }
+
   if not predictions.is_empty() { save(:predictions(predictions)) }
 }
 
@@ -221,7 +227,7 @@ pub fn Calibrator.retrain_if_due(edit self, now: Moment, interval: Duration) -> 
     identical(@fit, old @fit) and @retrained_at == old @retrained_at
   }
 
-  claim never uses Calibrator.refit except [Calibrator.retrain]
+  claim if succeeds and not is_recent { Calibrator.retrain returned _ }
 
   // If the clock has been set back, waiting for it to catch up could stop retraining for years.
   if @retrained_at is some(last) and 0s <= now - last < interval { return none }
@@ -234,7 +240,7 @@ pub fn Calibrator.retrain(edit self, now: Moment) -> Fit fails Problem
     uses LabelSource, PredictionLog {
   claim before Calibrator.refit(_, _) { Calibrator.pull returned _ }
   claim if succeeds { identical(@fit, some(result)) } else { identical(@fit, old @fit) }
-  claim if succeeds { @is_fit_at(result, now) }
+  claim if succeeds { Calibrator.refit returned _ and @is_fit_at(result, now) }
   claim @retrained_at == if succeeds { some(now) } else { old @retrained_at }
 
   @pull()
@@ -251,6 +257,28 @@ pub fn Calibrator.pull(edit self) fails Problem uses LabelSource, PredictionLog 
   }
 
   claim before PredictionLog.read(from) { from == read_up_to(old @log_position) }
+
+  // It starts from the log's last cursor, and skips no page.
+  claim before LabelSource.fetch(cursor) {
+    if LabelSource.fetch never called {
+      cursor == last_cursor(old @applied + entries_read())
+    } else {
+      last LabelSource.fetch returned :page(page) and cursor == page.cursor
+    }
+  }
+
+  // It saves only what the source gave, and doesn't move on until that's saved.
+  claim before PredictionLog.append(entry) {
+    last LabelSource.fetch returned :page(page) and is_entry_of(entry, page)
+  }
+
+  claim before LabelSource.fetch(_) { has_saved_every_label() }
+  claim if succeeds { has_saved_every_label() }
+
+  // It reads back what it saved.
+  claim if succeeds {
+    after PredictionLog.append(_) returned _ { has_read_to_end() }
+  }
 
   @catch_up()
   var cursor = copy @label_cursor, asked = Set<Text>()
@@ -269,11 +297,23 @@ pub fn Calibrator.pull(edit self) fails Problem uses LabelSource, PredictionLog 
   @catch_up()
 }
 
+spec fn is_entry_of(entry: Entry, page: LabelPage) -> Bool {
+  entry is :labels(pulled) and pulled.labels == page.labels and pulled.cursor == page.cursor
+}
+
+spec fn has_saved_every_label() -> Bool {
+  after LabelSource.fetch(_) returned :page(page) {
+    page.labels.is_empty()
+      or any PredictionLog.append(entry) returned :saved { is_entry_of(entry, page) }
+  }
+}
+
 // Refits from what's in the log, without asking the label source. If the log can't be read, the
 // previous fit stays.
 pub fn Calibrator.refit(edit self, now: Moment) -> Fit fails Problem uses PredictionLog.read {
   claim if succeeds { identical(@fit, some(result)) } else { identical(@fit, old @fit) }
-  claim if succeeds { has_read_to_end() and @is_fit_at(result, now) }
+  claim succeeds == has_read_to_end() and PredictionLog.read called
+  claim if succeeds { @is_fit_at(result, now) }
   claim before PredictionLog.read(from) { from == read_up_to(old @log_position) }
 
   @catch_up()
@@ -286,7 +326,7 @@ fn Calibrator.catch_up(edit self) fails Problem {
   claim identical(@applied, old @applied + entries_read())
   claim before PredictionLog.read(from) { from == read_up_to(old @log_position) }
   claim @log_position == read_up_to(old @log_position)
-  claim if succeeds { has_read_to_end() }
+  claim succeeds == has_read_to_end() and PredictionLog.read called
 
   loop {
     invariant identical(@applied, old @applied + entries_read())

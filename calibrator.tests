@@ -167,6 +167,45 @@ test "labels that couldn't be saved are pulled again" {
   expect model.standing("a", Clock.now()) == :labeled(:positive)
 }
 
+test "a last page's labels are saved, even if its cursor hasn't moved" {
+  for id in ["a", "b"] { predict(id) }
+  var model = Calibrator.new(policy), restarted = Calibrator.new(policy)
+  cursor = each("", "today")
+  for id in ["a", "b"] {
+    labels: List<Label> = [Label { id, outcome: :positive }]
+    LabelSource.fetch.answer_next(:page(LabelPage { labels, cursor, has_more: false }))
+    model.pull()
+    expect model.standing(id, Clock.now()) == :labeled(:positive)
+  }
+
+  expect restarted.refit(Clock.now()).counts == Counts { labeled_positive: 2 }
+}
+
+test "an empty page doesn't end a pull, and its cursor is kept" {
+  LabelSource.fetch.answer_next(:page(LabelPage { labels: [], cursor: "x", has_more: true }))
+  for _ in 0..2 {
+    LabelSource.fetch.answer_next(:page(LabelPage { labels: [], cursor: "y", has_more: false }))
+  }
+
+  for _ in 0..2 {
+    var restarted = Calibrator.new(policy)
+    restarted.pull()
+  }
+
+  expect LabelSource.fetch.calls.map(call => call.args.cursor) == ["", "x", "y"]
+}
+
+test "a canceled call is reported as canceled, and not as a success or an outage" {
+  var model = Calibrator.new(policy)
+  PredictionLog.append.answer_next(:canceled)
+  expect predict("a") fails :canceled
+  PredictionLog.read.answer_next(:canceled)
+  expect model.refit(Clock.now()) fails :canceled
+  LabelSource.fetch.answer_next(:canceled)
+  expect model.retrain(Clock.now()) fails :canceled
+  expect model.fit is none
+}
+
 test "a source whose pages go round in a circle is given up on" {
   for cursor in ["x", "y", "x"] {
     LabelSource.fetch.answer_next(:page(LabelPage { labels: [], cursor, has_more: true }))
