@@ -3,6 +3,10 @@
 // Each entry is a line of JSON after its checksum. Writers take turns and sync each line, so a
 // crash can only tear the last one. That one was never confirmed, so it's ignored, and the next
 // writer cuts it off. A bad line anywhere else is damage, and reading fails there.
+//
+// A line only gets its newline once the rest of it is on the disk. After a failed sync, bytes read
+// back that no later sync will save, and if their writer is killed, nothing else tells the next one
+// not to build on them.
 
 pub module
 
@@ -32,7 +36,11 @@ pub FolderLog is PredictionLog {
 
     // It couldn't be read back, and would block every entry after it.
     if line.size > json.max_size { return :failed("the batch is over {json.max_size} bytes") }
-    @folder.with_open(file_name, file => append_line(@folder, file, line.bytes)) catch e {
+    @folder.with_open(
+      file_name,
+      durable: false,
+      file => append_line(@folder, file, line.bytes),
+    ) catch e {
       return if e.reason is :canceled { :canceled } else { :failed(e.unquoted()) }
     }
 
@@ -101,7 +109,7 @@ fn read_lines(file: grants.File, from: Size) -> (List<u8>, Size) fails io.Error 
   claim if succeeds { from + result.0.size <= result.1 }
   claim if succeeds and from < result.1 { result.0.size > 0 }
 
-  // Without the lock, this could read a line that its writer then takes back.
+  // Without the lock, a writer could replace a torn line while this is reading it.
   wait_for_lock(file, :shared)
   size = size_of(file)
   if from > size { fail file.error(:changed) }
@@ -110,23 +118,46 @@ fn read_lines(file: grants.File, from: Size) -> (List<u8>, Size) fails io.Error 
 }
 
 fn append_line(folder: grants.Writable, file: grants.File, line: [u8]) fails io.Error {
+  require not line.is_empty()
+
   wait_for_lock(file, :exclusive)
   size = size_of(file)
   last_start = start_of_line(file, max(size - 1, 0))
-  end = if body_of(read_range(file, last_start, size)) is none { last_start } else { size }
-  if end < size { file.resize(end) }
+  is_torn = body_of(read_range(file, last_start, size)) is none
+  var end: Int = if is_torn { last_start } else { size }
 
-  // A writer may have been killed before its sync, and a power cut mustn't tear two lines.
-  file.sync()
   {
-    file.write_at(end, line)
+    if end < size {
+      // If a power cut undid this, the torn line's bytes could mix with the new one's.
+      file.resize(end)
+      file.sync()
+    }
+
+    // If the file has a whole line, then that line's writer made the file's name durable.
+    if end == 0 { folder.sync_parent(file_name) }
+
+    // The last writer may have been killed before its newline was synced.
+    write_newline(file, end)
+
+    // A space holds the newline's place. If that began a new block of the disk, a failed sync could
+    // lose the block for good.
+    file.write_at(end, concat([line[..line.size - 1], " "]))
+    file.sync()
+
+    end += line.size
+    write_newline(file, end)
     file.sync()
   } catch e {
-    // After a failed sync, the line reads back but may never reach the disk, and `file` refuses
-    // every change. So a new handle takes the line back, while `file` still holds the lock.
-    folder.with_open(file_name, durable: false, reopened => reopened.resize(end))
+    // A failed sync forgets the last newline, and `file` then refuses every change. A reader may go
+    // past that newline, so a new handle writes it again, while `file` still holds the lock.
+    folder.with_open(file_name, durable: false, reopened => write_newline(reopened, end))
     fail e
   }
+}
+
+// Writes the last byte of the line that ends at `end`, if there is one.
+fn write_newline(file: grants.File, end: Int) fails io.Error {
+  if end > 0 { file.write_at(end - 1, "\n") }
 }
 
 // The lock lasts until the file is closed. The port's time limit ends the wait.

@@ -124,14 +124,31 @@ test "a confirmed entry survives crashes, a failing disk and a power cut"
   expect Confirmed.ids.all(id => entries.has(entry(id)))
 }
 
-test "a line whose sync failed is taken back, and doesn't spoil the next" {
+test "a line whose sync failed is dropped, and doesn't spoil the next" {
   add("first")
-  Disk.syncs_before_failure = 2  // These are the folder's, and the one before the write.
+  Disk.syncs_before_failure = 0
   expect PredictionLog.append(entry("a".repeat(5000))) is :failed(_)
   Disk.syncs_before_failure = none
   add("last")
   Disk.restart(0)
   expect read_all() == [entry("first"), entry("last")]
+}
+
+test "a line isn't confirmed if its newline's sync failed, but it's kept whole" {
+  add("first")
+  Disk.syncs_before_failure = 1
+  expect PredictionLog.append(entry("a".repeat(5000))) is :failed(_)
+  Disk.syncs_before_failure = none
+  add("last")
+  Disk.restart(0)
+  expect read_all() == [entry("first"), entry("a".repeat(5000)), entry("last")]
+}
+
+test "the first entry survives a power cut, even if a reader made the file" {
+  if each(false, true) { expect read_all().is_empty() }
+  add("first")
+  Disk.restart(0)
+  expect read_all() == [entry("first")]
 }
 
 test "extreme scores, dates and ids read back as they were" {

@@ -1,0 +1,138 @@
+// Gives FolderLog's writers several faults in a row, which a simulation seldom does.
+
+import calibrator { Entry, Prediction, PredictionLog }
+import grants { fake_folder }
+import system { Disk, FakeDisk, Fs }
+import unix { FileControl, FileInfo }
+import calibrator/folder_log { FolderLog }
+
+// The lines end at the edges of the disk's blocks, since a failed sync loses whole blocks.
+table Length  | bytes: Int {
+  short       | 128
+  under_block | 4095
+  block       | 4096
+  over_block  | 4097
+  long        | 9000
+}
+
+type Syncs = Int where 0 <= it <= 3
+type Changes = Int where 0 <= it <= 7
+type Seed = Int where 0 <= it <= 8
+
+// One append. Its syncs fail after `good_syncs`, and it's killed after some changes to the disk.
+data Writer { length: Length, good_syncs: Syncs? = none, killed_after: Changes? = none }
+
+data Machine { disk: FakeDisk, tried: List<Entry> = [], confirmed: List<Entry> = [] }
+
+const bytes_around_id = 82
+
+fn Machine.write(edit self, writer: Writer) {
+  id = "{@tried.size}".pad_end(writer.length.bytes - bytes_around_id)
+  entry: Entry = :predictions([Prediction { id, score: 0.25, at: Moment.epoch() }])
+  @tried.push(entry)
+
+  @disk.syncs_before_failure = writer.good_syncs
+  @disk.snapshot_at = writer.killed_after else -1
+  var is_saved = false
+  with Fs, Disk, FileInfo, FileControl = edit @disk {
+    with PredictionLog = FolderLog.new(fake_folder()) {
+      is_saved = PredictionLog.append(entry) is :saved
+    }
+  }
+
+  if writer.good_syncs is none { expect is_saved }
+  if @disk.has_snapshot() {
+    @disk = @disk.at_snapshot()
+  } else if is_saved {
+    @confirmed.push(entry)
+  }
+
+  @disk.syncs_before_failure = none
+  @disk.snapshot_at = -1
+}
+
+fn Machine.read_all(edit self) -> List<Entry> {
+  with Fs, Disk, FileInfo, FileControl = edit @disk {
+    with PredictionLog = FolderLog.new(fake_folder()) {
+      answer = PredictionLog.read(0)
+      :page(page) = answer else panic("the log can't be read: {answer}")
+      expect not page.has_more
+      page.entries
+    }
+  }
+}
+
+// The log has every confirmed entry, and may have others that were tried, in the order of trying.
+fn Machine.expect_nothing_lost(edit self) {
+  entries = @read_all()
+  expect @confirmed.all(entry => entries.has(entry))
+  expect entries == @tried.filter(entry => entries.has(entry))
+}
+
+test "the lines are as long as these tests mean them to be" {
+  var machine = Machine { disk: FakeDisk.new() }
+  machine.write(Writer { length: :block })
+  expect machine.disk.files.values().map(contents => contents.size) == [4096]
+}
+
+test "a writer that's killed, and then one whose sync fails, don't spoil the next line" {
+  var machine = Machine { disk: FakeDisk.new() }
+  machine.write(Writer { length: each(Length.short, :block) })
+  machine.write(Writer { length: each(Length.over_block, :long), killed_after: each(0..8) })
+  machine.write(Writer { length: :short, good_syncs: each(0..4) })
+  if each(false, true) { machine.disk.drop_cache() }
+  machine.write(Writer { length: :short })
+  machine.disk.restart(0)
+  machine.expect_nothing_lost()
+}
+
+test "a writer that's killed just after its sync fails doesn't spoil the next line" {
+  var machine = Machine { disk: FakeDisk.new() }
+  machine.write(Writer { length: each(Length.short, :block) })
+  machine.write(Writer {
+    length: each(Length.over_block, :long),
+    good_syncs: each(0..4),
+    killed_after: each(0..8),
+  })
+
+  if each(false, true) { machine.disk.drop_cache() }
+  machine.write(Writer { length: :short })
+  machine.disk.restart(0)
+  machine.expect_nothing_lost()
+}
+
+test "after a failed sync, what a reader has seen stays in its place" {
+  var machine = Machine { disk: FakeDisk.new() }
+  machine.write(Writer { length: :short })
+  machine.write(Writer { length: each(Length.short, :long), killed_after: each(0..8) })
+  first_seen = machine.read_all()
+  machine.write(Writer { length: :block, good_syncs: each(0..4) })
+  seen = machine.read_all()
+  machine.disk.drop_cache()
+  machine.write(Writer { length: :block })
+  entries = machine.read_all()
+  expect seen.first_items(first_seen.size) == first_seen and entries.first_items(seen.size) == seen
+}
+
+type Step = write(Writer) | drop_cache | power_cut(Seed)
+type Steps = List<Step> where it.size <= 12
+
+test "no confirmed entry is lost, after any run of kills, failed syncs and power cuts" (
+  steps: Steps,
+  seed: Seed,
+) {
+  var machine = Machine { disk: FakeDisk.new() }
+  for step in steps {
+    match step {
+      :write(writer) => machine.write(writer)
+      :drop_cache => machine.disk.drop_cache()
+      :power_cut(torn) => machine.disk.restart(torn)
+    }
+
+    machine.expect_nothing_lost()
+  }
+
+  machine.write(Writer { length: :short })
+  machine.disk.restart(seed)
+  machine.expect_nothing_lost()
+}
