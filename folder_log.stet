@@ -32,6 +32,9 @@ pub fn FolderLog.new(take folder: grants.Writable) -> FolderLog { FolderLog { fo
 
 pub FolderLog is PredictionLog {
   fn append(self, entry: Entry) -> PredictionLog.append uses files, tasks {
+    claim if result is :saved { append_line returned _ }
+    claim before append_line(_, _, line) { line == line_of(entry).bytes }
+
     line = line_of(entry)
 
     // It couldn't be read back, and would block every entry after it.
@@ -87,6 +90,12 @@ fn page_of(bytes: [u8], from: Size, file_size: Size) -> LogPage fails Damage {
     from < file_size and (bytes.is_empty() or result.next > from)
   }
 
+  // Each line that it moves past gives an entry.
+  claim if succeeds {
+    from <= result.next <= from + bytes.size
+      and result.entries.size == bytes[..result.next - from].count_of('\n')
+  }
+
   var entries = List<Entry>(), used = 0
   while used < bytes.size {
     decreases bytes.size - used
@@ -119,6 +128,14 @@ fn read_lines(file: grants.File, from: Size) -> (List<u8>, Size) fails io.Error 
 
 fn append_line(folder: grants.Writable, file: grants.File, line: [u8]) fails io.Error {
   require not line.is_empty()
+
+  // It only writes under the lock, and succeeds only once all that it wrote is synced.
+  claim before grants.File.write_at(_, _, _) { grants.File.lock(mode: :exclusive) returned _ }
+  claim before grants.File.resize(_, _) { grants.File.lock(mode: :exclusive) returned _ }
+  claim if succeeds {
+    grants.File.write_at returned _
+      and after grants.File.write_at(_, _, _) returned _ { grants.File.sync returned _ }
+  }
 
   wait_for_lock(file, :exclusive)
   size = size_of(file)

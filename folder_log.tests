@@ -50,6 +50,19 @@ test "lines that are longer than a page are read whole" {
   expect read_all() == ids.map(id => entry(id))
 }
 
+test "a log of many short lines, or of one large batch, is read whole" {
+  at = Moment.epoch()
+  predictions = List.filled_by(15_000, n => Prediction { id: "{n}", score: 0.25, at })
+  entries = predictions.map(prediction => Entry.predictions([prediction]))
+  overwrite(entries.map(one => line_of(one)).join(""))
+  expect contents().size > page_bytes
+
+  labels = predictions.map(prediction => Label { id: prediction.id, outcome: :positive })
+  batches: List<Entry> = [:predictions(predictions), :labels(Pulled { labels, cursor: "1" })]
+  for batch in batches { expect PredictionLog.append(batch) == :saved }
+  expect read_all() == entries + batches
+}
+
 test "a last line that's cut anywhere is ignored, and then replaced" {
   add("a")
   whole = contents()

@@ -1,4 +1,5 @@
 import grants { FakeSite }
+import json
 import web
 import ./calibrator { Calibrator, Label, Policy }
 
@@ -36,6 +37,12 @@ test "a page may have fields that we don't know" {
     cursor: "1",
     has_more: false,
   })
+}
+
+test "a large page is passed on whole" {
+  labels = List.filled_by(12_000, n => Label { id: "{n}", outcome: :positive })
+  page = LabelPage { labels, cursor: "c".repeat(5000), has_more: true }
+  expect fetch_from(web.reply(200, json.encode(page))) == :page(page)
 }
 
 test "an error or a bad page is never taken for an empty one" {
