@@ -26,6 +26,7 @@ pub fn fit_history(history: History, policy: Policy, now: Moment) -> Fit {
 
   claim result.at == now
   claim identical(result.curve, isotonic.fit(weighted(picked, policy.half_life)))
+  claim (result.curve is none) == picked.is_empty()
   claim result.counts.presumed_negative == picked.count(example => example.is_presumed)
 
   examples = history.examples(policy, now)
@@ -45,6 +46,18 @@ pub fn fit_history(history: History, policy: Policy, now: Moment) -> Fit {
 // Ages are measured from the newest example, and not from the refit. That scales every weight
 // alike, so the curve is the same, and it keeps them from all rounding to 0 after a quiet spell.
 fn weighted(examples: [Example], half_life: HalfLife) -> List<Sample> {
+  // Each example that isn't too old gives one sample, which is weighted by its own age.
+  claim if examples.max_by(example => example.at) is some(latest) {
+    kept = examples.filter(example => decayed_weight(latest.at - example.at, half_life) is not none)
+    result.size == kept.size and every i, sample in result {
+      sample.score == kept[i].score
+        and sample.outcome == kept[i].outcome
+        and sample.weight == decayed_weight(latest.at - kept[i].at, half_life)
+    }
+  }
+
+  claim result.is_empty() == examples.is_empty()
+
   newest = examples.max_by(example => example.at) else return []
   examples.filter_map(example => {
     weight = try decayed_weight(newest.at - example.at, half_life)

@@ -72,18 +72,23 @@ fn Pool.rate(self) -> Probability {
 // Returns the curve with the least weighted squared error, by pooling adjacent violators.
 pub fn fit(take samples: List<Sample>) -> Curve? {
   claim (result is none) == (old samples).is_empty()
+  claim if result is some(curve) {
+    every sample in old samples { curve.steps[0].from <= sample.score }
+  }
 
   if samples.is_empty() { return none }
   ties = pools_by_score(samples)
   var pools = List<Pool>()
   for at, tied in ties {
     invariant pools.is_empty() == (at == 0) and is_rising(pools)
+    invariant at == 0 or pools[0].from == ties[0].from
 
     var pool = tied
     while pools.last() is some(last) and last.rate() >= pool.rate() {
       decreases pools.size
       invariant is_rising(pools) and pool.from <= tied.from
       invariant every earlier in pools { earlier.from < pool.from }
+      invariant (pools.first() else pool).from == ties[0].from
 
       pool = last.joined(pool)
       _ = pools.pop()
@@ -109,6 +114,14 @@ fn pools_by_score(take samples: List<Sample>) -> List<Pool> {
   claim result.is_empty() == (old samples).is_empty()
   claim every j in 0..result.size {
     every i in 0..j { result[i].from < result[j].from }
+  }
+
+  // No sample is left out of its score's pool.
+  claim every sample in old samples {
+    any pool in result {
+      pool.from == sample.score
+        and (if sample.outcome is :positive { pool.positive > 0.0 } else { pool.negative > 0.0 })
+    }
   }
 
   samples.sort_by(sample => sample.score)
