@@ -186,3 +186,19 @@ test "a power cut at any point in a write leaves a log that works" {
     expect entries == [entry("first"), entry("last")]
   }
 }
+
+test "a power cut while a torn line is being replaced doesn't turn it into damage" {
+  add("first")
+  torn = line_of(entry("t".repeat(1000))).replace("tt", "\u{0}\u{0}")
+  overwrite(concat([contents(), torn]))
+  long = entry("a".repeat(9000))
+  Disk.power_loss_after = each(0..8)
+  was_confirmed = PredictionLog.append(long) is :saved
+  Disk.restart(each(0..200))  // Few seeds lose the cut and keep just part of the new line.
+  entries = read_all()
+  if was_confirmed or entries.has(long) {
+    expect entries == [entry("first"), long]
+  } else {
+    expect entries == [entry("first")]
+  }
+}
