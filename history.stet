@@ -183,6 +183,9 @@ pub fn History.examples(self, policy: Policy, now: Moment) -> List<Example> {
 
   var examples = List<Example>()
   for id, scored in @predictions {
+    // No id comes round twice. Without this step, the proof of that takes a long search.
+    invariant every example in examples { not _rest.has(example.id) }
+
     (outcome, is_presumed) = match policy.standing(scored.at, @labels.get(id), now) {
       :pending => continue
       :labeled(labeled) => (labeled, false)

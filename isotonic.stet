@@ -88,7 +88,6 @@ pub fn fit(take samples: List<Sample>) -> Curve? {
       decreases pools.size
       invariant is_rising(pools) and pool.from <= tied.from
       invariant every earlier in pools { earlier.from < pool.from }
-      invariant (pools.first() else pool).from == ties[0].from
 
       pool = last.joined(pool)
       _ = pools.pop()
