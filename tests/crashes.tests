@@ -1,6 +1,8 @@
 // Gives FolderLog's writers several faults in a row, which a simulation seldom does.
 
-import calibrator { Entry, Prediction, PredictionLog }
+import calibrator {
+  Calibrator, Entry, Label, LabelSource, Policy, Prediction, PredictionLog, Pulled,
+}
 import grants { fake_folder }
 import system { Disk, FakeDisk, Fs }
 import unix { FileControl, FileInfo }
@@ -28,7 +30,10 @@ const bytes_around_id = 82
 
 fn Machine.write(edit self, writer: Writer) {
   id = "{@tried.size}".pad_end(writer.length.bytes - bytes_around_id)
-  entry: Entry = :predictions([Prediction { id, score: 0.25, at: Moment.epoch() }])
+  @append(:predictions([Prediction { id, score: 0.25, at: Moment.epoch() }]), writer)
+}
+
+fn Machine.append(edit self, entry: Entry, writer: Writer) {
   @tried.push(entry)
 
   @disk.syncs_before_failure = writer.good_syncs
@@ -112,6 +117,32 @@ test "after a failed sync, what a reader has seen stays in its place" {
   machine.write(Writer { length: :block })
   entries = machine.read_all()
   expect seen.first_items(first_seen.size) == first_seen and entries.first_items(seen.size) == seen
+}
+
+test "a label isn't lost when a running calibrator has read a page that was never confirmed"
+    with calibrator {
+  policy = Policy { grace_period: 0s, half_life: 1h, early_labels: :hold }
+  var machine = Machine { disk: FakeDisk.new() }, running = Calibrator.new(policy)
+  machine.write(Writer { length: :short })
+
+  // Another process pulls the first label. Its sync fails, and it's killed.
+  LabelSource.send("a", :positive, :late(0s))
+  page = Pulled { labels: [Label { id: "a", outcome: :positive }], cursor: "1" }
+  machine.append(:labels(page), Writer { length: :short, good_syncs: 1, killed_after: each(0..8) })
+
+  with Fs, Disk, FileInfo, FileControl = edit machine.disk {
+    with PredictionLog = FolderLog.new(fake_folder()) {
+      _ = running.refit(Clock.now())
+      Disk.drop_cache()
+      calibrator.record(["a", "b"].map(id => Prediction { id, score: 0.5, at: Moment.epoch() }))
+      LabelSource.send("b", :positive, :late(0s))
+      fit = running.retrain(Clock.now()) catch _ { none }
+
+      var restarted = Calibrator.new(policy)
+      expect restarted.retrain(Clock.now()).counts.labeled_positive == 2
+      expect fit?.counts == restarted.fit?.counts
+    }
+  }
 }
 
 type Step = write(Writer) | drop_cache | power_cut(Seed)
