@@ -24,7 +24,12 @@ type Seed = Int where 0 <= it <= 8
 // One append. Its syncs fail after `good_syncs`, and it's killed after some changes to the disk.
 data Writer { length: Length, good_syncs: Syncs? = none, killed_after: Changes? = none }
 
-data Machine { disk: FakeDisk, tried: List<Entry> = [], confirmed: List<Entry> = [] }
+data Machine {
+  disk: FakeDisk,
+  tried: List<Entry> = [],
+  confirmed: List<Entry> = [],
+  seen: List<Entry> = [],
+}
 
 const bytes_around_id = 82
 
@@ -67,11 +72,35 @@ fn Machine.read_all(edit self) -> List<Entry> {
   }
 }
 
+// One read, whose syncs fail after `good_syncs`. Only then may it fail.
+fn Machine.read(edit self, good_syncs: Syncs?) {
+  @disk.syncs_before_failure = good_syncs
+  with Fs, Disk, FileInfo, FileControl = edit @disk {
+    with PredictionLog = FolderLog.new(fake_folder()) {
+      if PredictionLog.read(0) is :page(page) {
+        @seen = page.entries
+      } else {
+        expect good_syncs is not none
+      }
+    }
+  }
+
+  @disk.syncs_before_failure = none
+}
+
 // The log has every confirmed entry, and may have others that were tried, in the order of trying.
-fn Machine.expect_nothing_lost(edit self) {
-  entries = @read_all()
+// What a reader has been given stays in its place, whether or not it was confirmed.
+//
+// This looks at a copy, so that it can't mend what the next step should meet.
+fn Machine.expect_nothing_lost(self) {
+  var machine = copy self
+  entries = machine.read_all()
   expect @confirmed.all(entry => entries.has(entry))
   expect entries == @tried.filter(entry => entries.has(entry))
+  expect entries.first_items(@seen.size) == @seen
+
+  machine.disk.restart(0)
+  expect machine.read_all() == entries
 }
 
 test "the lines are as long as these tests mean them to be" {
@@ -145,10 +174,10 @@ test "a label isn't lost when a running calibrator has read a page that was neve
   }
 }
 
-type Step = write(Writer) | drop_cache | power_cut(Seed)
+type Step = write(Writer) | read(Syncs?) | drop_cache | power_cut(Seed)
 type Steps = List<Step> where it.size <= 12
 
-test "no confirmed entry is lost, after any run of kills, failed syncs and power cuts" (
+test "nothing confirmed or read is lost, after any run of kills, failed syncs and power cuts" (
   steps: Steps,
   seed: Seed,
 ) {
@@ -156,6 +185,7 @@ test "no confirmed entry is lost, after any run of kills, failed syncs and power
   for step in steps {
     match step {
       :write(writer) => machine.write(writer)
+      :read(good_syncs) => machine.read(good_syncs)
       :drop_cache => machine.disk.drop_cache()
       :power_cut(torn) => machine.disk.restart(torn)
     }
