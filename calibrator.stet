@@ -48,7 +48,7 @@ pub Entry is Json { is_saved = true }
 pub data LogPage { entries: List<Entry>, next: Size, has_more: Bool }
 
 // An append-only log. An entry is saved whole or not at all, and it does no harm if it's saved
-// twice.
+// twice. One that has been read must never vanish or move, even if its `append` failed.
 pub port PredictionLog {
   append(entry: Entry) keeps within 30s -> saved | failed(Text)
 

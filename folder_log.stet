@@ -6,7 +6,8 @@
 //
 // A line only gets its newline once the rest of it is on the disk. After a failed sync, bytes read
 // back that no later sync will save, and if their writer is killed, nothing else tells the next one
-// not to build on them.
+// not to build on them. So only the last newline can be unsaved, and whoever relies on it, writer
+// or reader, first writes it again and syncs it.
 
 pub module
 
@@ -16,7 +17,6 @@ import crc
 import grants
 import io
 import json
-import system
 import tasks
 import ./calibrator { Entry, LogPage, PredictionLog }
 
@@ -118,58 +118,66 @@ fn read_lines(file: grants.File, from: Size) -> (List<u8>, Size) fails io.Error 
   claim if succeeds { from + result.0.size <= result.1 }
   claim if succeeds and from < result.1 { result.0.size > 0 }
 
-  // Without the lock, a writer could replace a torn line while this is reading it.
-  wait_for_lock(file, :shared)
+  // It only writes under the lock, and syncs what it wrote.
+  claim before grants.File.write_at(_, _, _) { is_locked() }
+  claim if succeeds { has_synced_every_write() }
+
+  wait_for_lock(file)
   size = size_of(file)
   if from > size { fail file.error(:changed) }
   end = end_of_line(file, min(from + page_bytes, size), size)
-  (read_range(file, from, end), size)
+  bytes = read_range(file, from, end)
+
+  // If the log's last line vanished after this, its reader would have a position and a label cursor
+  // that the log doesn't.
+  if bytes.find_last('\n') is some(offset) and end_of_line(file, end, size) == size {
+    write_newline(file, from + offset + 1)
+    file.sync()
+  }
+
+  (bytes, size)
+}
+
+spec fn is_locked() -> Bool {
+  last grants.File.lock(mode: mode) returned _ and mode is :exclusive
+}
+
+spec fn has_synced_every_write() -> Bool {
+  after grants.File.write_at(_, _, _) returned _ { grants.File.sync returned _ }
 }
 
 fn append_line(folder: grants.Writable, file: grants.File, line: [u8]) fails io.Error {
   require not line.is_empty()
 
   // It only writes under the lock, and succeeds only once all that it wrote is synced.
-  claim before grants.File.write_at(_, _, _) { grants.File.lock(mode: :exclusive) returned _ }
-  claim before grants.File.resize(_, _) { grants.File.lock(mode: :exclusive) returned _ }
-  claim if succeeds {
-    grants.File.write_at returned _
-      and after grants.File.write_at(_, _, _) returned _ { grants.File.sync returned _ }
-  }
+  claim before grants.File.write_at(_, _, _) { is_locked() }
+  claim before grants.File.resize(_, _) { is_locked() }
+  claim if succeeds { grants.File.write_at returned _ and has_synced_every_write() }
 
-  wait_for_lock(file, :exclusive)
+  wait_for_lock(file)
   size = size_of(file)
   last_start = start_of_line(file, max(size - 1, 0))
   is_torn = body_of(read_range(file, last_start, size)) is none
-  var end: Int = if is_torn { last_start } else { size }
-
-  {
-    if end < size {
-      // If a power cut undid this, the torn line's bytes could mix with the new one's.
-      file.resize(end)
-      file.sync()
-    }
-
-    // If the file has a whole line, then that line's writer made the file's name durable.
-    if end == 0 { folder.sync_parent(file_name) }
-
-    // The last writer may have been killed before its newline was synced.
-    write_newline(file, end)
-
-    // A space holds the newline's place. If that began a new block of the disk, a failed sync could
-    // lose the block for good.
-    file.write_at(end, concat([line[..line.size - 1], " "]))
+  end = if is_torn { last_start } else { size }
+  if end < size {
+    // If a power cut undid this, the torn line's bytes could mix with the new one's.
+    file.resize(end)
     file.sync()
-
-    end += line.size
-    write_newline(file, end)
-    file.sync()
-  } catch e {
-    // A failed sync forgets the last newline, and `file` then refuses every change. A reader may go
-    // past that newline, so a new handle writes it again, while `file` still holds the lock.
-    folder.with_open(file_name, durable: false, reopened => write_newline(reopened, end))
-    fail e
   }
+
+  // If the file has a whole line, then that line's writer made the file's name durable.
+  if end == 0 { folder.sync_parent(file_name) }
+
+  // The last writer may have failed, or been killed, before its newline was synced.
+  write_newline(file, end)
+
+  // A space holds the newline's place. If that began a new block of the disk, a failed sync could
+  // lose the block for good.
+  file.write_at(end, concat([line[..line.size - 1], " "]))
+  file.sync()
+
+  write_newline(file, end + line.size)
+  file.sync()
 }
 
 // Writes the last byte of the line that ends at `end`, if there is one.
@@ -178,9 +186,9 @@ fn write_newline(file: grants.File, end: Int) fails io.Error {
 }
 
 // The lock lasts until the file is closed. The port's time limit ends the wait.
-fn wait_for_lock(file: grants.File, mode: system.Lock) fails io.Error {
+fn wait_for_lock(file: grants.File) fails io.Error {
   loop {
-    file.lock(mode) catch io.Error { reason: :busy, .. } {
+    file.lock(:exclusive) catch io.Error { reason: :busy, .. } {
       if tasks.sleep(lock_retry_delay) is not :woke { fail file.error(:canceled) }
       continue
     }

@@ -148,6 +148,20 @@ test "after a failed sync, what a reader has seen stays in its place" {
   expect seen.first_items(first_seen.size) == first_seen and entries.first_items(seen.size) == seen
 }
 
+test "what a reader has seen stays, even if its page ends just before a torn line" {
+  var machine = Machine { disk: FakeDisk.new() }
+  id = "long".pad_end(1 << 20)  // A page ends with the line that takes it past 1 MiB.
+  long: Entry = :predictions([Prediction { id, score: 0.25, at: Moment.epoch() }])
+  machine.append(long, Writer { length: :short, good_syncs: 2 })
+  machine.write(Writer { length: :short, good_syncs: 0 })
+  machine.read(none)
+  expect machine.seen == [long]
+
+  machine.disk.restart(0)
+  machine.read(none)
+  expect machine.seen == [long]
+}
+
 test "a label isn't lost when a running calibrator has read a page that was never confirmed"
     with calibrator {
   policy = Policy { grace_period: 0s, half_life: 1h, early_labels: :hold }
@@ -165,11 +179,11 @@ test "a label isn't lost when a running calibrator has read a page that was neve
       Disk.drop_cache()
       calibrator.record(["a", "b"].map(id => Prediction { id, score: 0.5, at: Moment.epoch() }))
       LabelSource.send("b", :positive, :late(0s))
-      fit = running.retrain(Clock.now()) catch _ { none }
+      fit = running.retrain(Clock.now())
 
       var restarted = Calibrator.new(policy)
       expect restarted.retrain(Clock.now()).counts.labeled_positive == 2
-      expect fit?.counts == restarted.fit?.counts
+      expect restarted.fit?.counts == fit.counts
     }
   }
 }
