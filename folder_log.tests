@@ -85,6 +85,17 @@ test "damage before the last line is reported, and is never cut off" {
     == :failed("predictions.log is damaged at byte {line_of(entry("a")).size}")
 }
 
+test "a damaged newline doesn't take the last two entries with it" {
+  for id in ["a", "b", "c"] { add(id) }
+  line_size = line_of(entry("a")).size
+  var damaged = contents()
+  damaged[2 * line_size - 1] = '\t'
+  overwrite(damaged)
+  expect PredictionLog.read(0) == :failed("predictions.log is damaged at byte {line_size}")
+  add("d")
+  expect contents().starts_with(damaged)
+}
+
 test "a whole line that isn't an entry is damage, even at the end" {
   overwrite("{checksum("[]")} []\n")
   expect PredictionLog.read(0) == :failed("predictions.log is damaged at byte 0")
