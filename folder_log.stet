@@ -96,6 +96,9 @@ fn page_of(bytes: [u8], from: Size, file_size: Size) -> LogPage fails Damage {
       and result.entries.size == bytes[..result.next - from].count_of('\n')
   }
 
+  // No whole line is passed over in silence.
+  claim if succeeds { result.entries.size == bytes.count_of('\n') }
+
   var entries = List<Entry>(), used = 0
   while used < bytes.size {
     decreases bytes.size - used

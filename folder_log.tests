@@ -96,6 +96,26 @@ test "a damaged newline doesn't take the last two entries with it" {
   expect contents().starts_with(damaged)
 }
 
+// Only the last newline is spared, since a line without one can't be told from a torn one.
+test "damage anywhere is reported at its line, and no writer erases it" (
+  place: u16,
+  length: u8,
+  filler: u8,
+) {
+  for id in ["a", "b", "c"] { add(id) }
+  whole = contents()
+  start = Int(place) % (whole.size - 1)
+  var damaged = copy whole
+  for at in start..min(start + Int(length) + 1, whole.size - 1) { damaged[at] = filler }
+  first_change = List.filled_by(whole.size, at => damaged[at] == whole[at]).find(false) else return
+  line_start = first_change - first_change % line_of(entry("a")).size
+
+  overwrite(damaged)
+  expect PredictionLog.read(0) == :failed("predictions.log is damaged at byte {line_start}")
+  add("d")
+  expect contents() == concat([damaged, line_of(entry("d"))])
+}
+
 test "a whole line that isn't an entry is damage, even at the end" {
   overwrite("{checksum("[]")} []\n")
   expect PredictionLog.read(0) == :failed("predictions.log is damaged at byte 0")
