@@ -1,13 +1,12 @@
 // A prediction log in a file, which several tasks and processes can share.
 //
-// Each entry is a line of JSON after its checksum. Writers take turns and sync each line, so a
-// crash can only tear the last one. That one was never confirmed, so it's ignored, and the next
-// writer cuts it off. A bad line anywhere else is damage, and reading fails there.
+// Each entry is a line of JSON after its checksum. Writers take turns, and a line only gets its
+// newline once the rest of it is on the disk. So whatever follows the last newline is torn. It was
+// never confirmed, so it's ignored, and the next writer cuts it off. A bad line that has its
+// newline is damage, and reading fails there.
 //
-// A line only gets its newline once the rest of it is on the disk. After a failed sync, bytes read
-// back that no later sync will save, and if their writer is killed, nothing else tells the next one
-// not to build on them. So only the last newline can be unsaved, and whoever relies on it, writer
-// or reader, first writes it again and syncs it.
+// After a failed sync, bytes read back that no later sync will save, and their writer may have been
+// killed. So whoever relies on the last newline, writer or reader, writes it again and syncs it.
 
 pub module
 
@@ -74,43 +73,38 @@ fn line_of(entry: Entry) -> Text {
 
 fn checksum(body: [u8]) -> Text { crc.crc32c(0, body).hex(8) }
 
-// Returns the JSON in a line, or none if the line is torn or damaged.
+// Returns the JSON in a line that's given without its newline, or none if the line is damaged.
 fn body_of(line: [u8]) -> [u8]? {
-  (sum, rest) = (try line.strip_suffix("\n")).cut(' ')
+  (sum, rest) = line.cut(' ')
   body = try rest
   if sum == checksum(body).bytes { body } else { none }
 }
 
 type Damage { at: Int }
 
-// `bytes` holds whole lines, and comes from the position `from` in the file.
+// `bytes` ends with a line or with the file, and comes from the position `from` in the file.
 fn page_of(bytes: [u8], from: Size, file_size: Size) -> LogPage fails Damage {
   require from + bytes.size <= file_size
   claim if succeeds and result.has_more {
     from < file_size and (bytes.is_empty() or result.next > from)
   }
 
-  // Each line that it moves past gives an entry.
+  // Each line that it moves past gives an entry, and no whole line is left behind.
   claim if succeeds {
     from <= result.next <= from + bytes.size
       and result.entries.size == bytes[..result.next - from].count_of('\n')
+      and result.entries.size == bytes.count_of('\n')
   }
-
-  // No whole line is passed over in silence.
-  claim if succeeds { result.entries.size == bytes.count_of('\n') }
 
   var entries = List<Entry>(), used = 0
   while used < bytes.size {
     decreases bytes.size - used
 
-    end = if bytes[used..].find('\n') is some(offset) { used + offset + 1 } else { bytes.size }
-    body = body_of(bytes[used..end]) else {
-      if from + end < file_size { fail Damage { at: from + used } }
-      return LogPage { entries, next: from + used, has_more: false }
-    }
-
+    length = bytes[used..].find('\n')
+      else return LogPage { entries, next: from + used, has_more: false }
+    body = body_of(bytes[used..used + length]) else fail Damage { at: from + used }
     entries.push(json.decode<Entry>(body) catch _ { fail Damage { at: from + used } })
-    used = end
+    used += length + 1
   }
 
   LogPage { entries, next: from + used, has_more: from + used < file_size }
@@ -159,9 +153,7 @@ fn append_line(folder: grants.Writable, file: grants.File, line: [u8]) fails io.
 
   wait_for_lock(file)
   size = size_of(file)
-  last_start = start_of_line(file, max(size - 1, 0))
-  is_torn = body_of(read_range(file, last_start, size)) is none
-  end = if is_torn { last_start } else { size }
+  end = start_of_line(file, size)
   if end < size {
     // If a power cut undid this, the torn line's bytes could mix with the new one's.
     file.resize(end)

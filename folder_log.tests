@@ -117,7 +117,7 @@ test "damage anywhere is reported at its line, and no writer erases it" (
 }
 
 test "a whole line that isn't an entry is damage, even at the end" {
-  overwrite("{checksum("[]")} []\n")
+  overwrite(each("{checksum("[]")} []\n", "\n", line_of(entry("a")).replace(`"a"`, `"x"`)))
   expect PredictionLog.read(0) == :failed("predictions.log is damaged at byte 0")
 }
 
@@ -220,7 +220,7 @@ test "a power cut at any point in a write leaves a log that works" {
 
 test "a power cut while a torn line is being replaced doesn't turn it into damage" {
   add("first")
-  torn = line_of(entry("t".repeat(1000))).replace("tt", "\u{0}\u{0}")
+  torn = line_of(entry("t".repeat(1000))).replace("tt", "\u{0}\u{0}").replace("\n", " ")
   overwrite(concat([contents(), torn]))
   long = entry("a".repeat(9000))
   Disk.power_loss_after = each(0..8)
