@@ -27,6 +27,14 @@ fn read_all() -> List<Entry> {
 fn contents() -> List<u8> { fake_folder().readable.read(file_name) }
 fn overwrite(bytes: [u8]) { fake_folder().save(file_name, bytes) }
 
+// Stands for another process.
+fn hold_lock(time: Duration) {
+  fake_folder().with_open(file_name, durable: false, file => {
+    file.lock(:exclusive)
+    _ = tasks.sleep(time)
+  })
+}
+
 test "a new log is empty" { expect read_all().is_empty() }
 
 test "any entries read back as they were" (entries: List<Entry>) {
@@ -139,6 +147,24 @@ test "writers at the same time all get their turn" {
   simulate(only: [], () => { _ = tasks.map(ids, id => add(id)) })
   entries = read_all()
   expect entries.size == 3 and ids.all(id => entries.has(entry(id)))
+}
+
+test "a task that writes in a loop doesn't shut out another" {
+  _ = tasks.all(
+    () => add("live"),
+    () => {
+      for n in 0..50 { add("{n}") }
+    },
+  )
+  expect read_all().first_items(3).has(entry("live"))
+}
+
+// A try for the lock takes no time here. On a real machine, enough of them starve its holder.
+test "a burst of writers doesn't crowd out the one that has the lock" {
+  ids = List.filled_by(100, n => "{n}")
+  _ = tasks.all(() => tasks.map(ids, id => add(id)), () => hold_lock(100ms))
+  expect Disk.lock.calls.size <= 3 * ids.size + 50  // One of them tries every 2 ms.
+  expect read_all().size == ids.size
 }
 
 // Remembers which entries were confirmed, through a crash.
