@@ -167,6 +167,31 @@ test "a burst of writers doesn't crowd out the one that has the lock" {
   expect read_all().size == ids.size
 }
 
+type Millis = Int where 0 <= it <= 10
+type Calls = Int where 1 <= it <= 30
+data Caller { starts_after: Millis, calls: Calls, is_reader: Bool }
+type Callers = List<Caller> where it.size <= 6
+
+fn calls_so_far() -> Int {
+  PredictionLog.append.calls.size + PredictionLog.read.calls.size
+}
+
+test "no call waits for more than two turns of each other caller" (callers: Callers, held: Millis) {
+  _ = tasks.all(
+    () => tasks.map(callers, caller => {
+      _ = tasks.sleep(1ms * caller.starts_after)
+      for n in 0..caller.calls {
+        earlier = calls_so_far()
+        started = Clock.now()
+        if caller.is_reader { expect PredictionLog.read(0) is :page(_) } else { add("{n}") }
+        expect calls_so_far() - earlier <= 2 * callers.size
+        expect Clock.now() - started < 100ms
+      }
+    }),
+    () => hold_lock(1ms * held),
+  )
+}
+
 // Remembers which entries were confirmed, through a crash.
 port Confirmed {
   add(id: Str)
