@@ -23,6 +23,7 @@
 - An example that's over 1,000 half-lives older than the newest one has no weight at all, though it's still in the counts.
 - FolderLog ignores a last line that has no newline, since a crash can leave one, and the next writer removes it. Any other bad line makes every read fail with its byte offset, until someone mends or deletes that line. Writers carry on after it.
 - FolderLog syncs the log's last line before it gives that to a reader, so a refit can fail while the disk can't be written.
+- Calls that share a FolderLog take turns. Separate FolderLogs, as in other processes, try for the file's lock every 2 ms, in no order.
 - A `record` that fails may still have logged its batch, whole.
 - FolderLog refuses one batch of 1 GiB or more, since it couldn't read that back.
 - A call to the log or the label source fails after 30 seconds. HttpLabels also has the web client's limits, so a page can be at most 16 MiB.

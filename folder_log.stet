@@ -18,31 +18,29 @@ import io
 import json
 import tasks
 import ./calibrator { Entry, LogPage, PredictionLog }
+import ./turns { Turns }
 
 const file_name = "predictions.log"
 const page_bytes = 1 << 20  // A page is about this large, or one line if that's larger.
 const search_bytes = 4096
-const lock_retry_delay = 2ms
 
-pub type FolderLog { folder: grants.Writable }
+pub type FolderLog { folder: grants.Writable, turns: Turns }
 
 // The folder has to exist.
-pub fn FolderLog.new(take folder: grants.Writable) -> FolderLog { FolderLog { folder } }
+pub fn FolderLog.new(take folder: grants.Writable) -> FolderLog uses tasks {
+  FolderLog { folder, turns: Turns.new() }
+}
 
 pub FolderLog is PredictionLog {
   fn append(self, entry: Entry) -> PredictionLog.append uses files, tasks {
     claim if result is :saved { append_line returned _ }
-    claim before append_line(_, _, line) { line == line_of(entry).bytes }
+    claim before append_line(_, _, line, _) { line == line_of(entry).bytes }
 
     line = line_of(entry)
 
     // It couldn't be read back, and would block every entry after it.
     if line.size > json.max_size { return :failed("the batch is over {json.max_size} bytes") }
-    @folder.with_open(
-      file_name,
-      durable: false,
-      file => append_line(@folder, file, line.bytes),
-    ) catch e {
+    @with_file(file => append_line(@folder, file, line.bytes, @turns)) catch e {
       return if e.reason is :canceled { :canceled } else { :failed(e.unquoted()) }
     }
 
@@ -50,11 +48,7 @@ pub FolderLog is PredictionLog {
   }
 
   fn read(self, from: Size) -> PredictionLog.read uses files, tasks {
-    (bytes, file_size) = @folder.with_open(
-      file_name,
-      durable: false,
-      file => read_lines(file, from),
-    ) catch e {
+    (bytes, file_size) = @with_file(file => read_lines(file, from, @turns)) catch e {
       return if e.reason is :canceled { :canceled } else { :failed(e.unquoted()) }
     }
 
@@ -64,6 +58,18 @@ pub FolderLog is PredictionLog {
 
     :page(page)
   }
+}
+
+// Closing the file frees its lock, so whoever is waiting for that goes next.
+fn FolderLog.with_file<T: Owned>(self, work: fn(grants.File) -> T fails io.Error) -> T
+    fails io.Error {
+  answer = @folder.with_open(file_name, durable: false, file => work(file)) catch e {
+    @turns.pass_on()
+    fail e
+  }
+
+  @turns.pass_on()
+  answer
 }
 
 fn line_of(entry: Entry) -> Text {
@@ -111,7 +117,7 @@ fn page_of(bytes: [u8], from: Size, file_size: Size) -> LogPage fails Damage {
 }
 
 // Returns a page of lines, and the file's size.
-fn read_lines(file: grants.File, from: Size) -> (List<u8>, Size) fails io.Error {
+fn read_lines(file: grants.File, from: Size, turns: Turns) -> (List<u8>, Size) fails io.Error {
   claim if succeeds { from + result.0.size <= result.1 }
   claim if succeeds and from < result.1 { result.0.size > 0 }
 
@@ -119,7 +125,7 @@ fn read_lines(file: grants.File, from: Size) -> (List<u8>, Size) fails io.Error 
   claim before grants.File.write_at(_, _, _) { is_locked() }
   claim if succeeds { has_synced_every_write() }
 
-  wait_for_lock(file)
+  wait_for_lock(file, turns)
   size = size_of(file)
   if from > size { fail file.error(:changed) }
   end = end_of_line(file, min(from + page_bytes, size), size)
@@ -143,7 +149,8 @@ spec fn has_synced_every_write() -> Bool {
   after grants.File.write_at(_, _, _) returned _ { grants.File.sync returned _ }
 }
 
-fn append_line(folder: grants.Writable, file: grants.File, line: [u8]) fails io.Error {
+fn append_line(folder: grants.Writable, file: grants.File, line: [u8], turns: Turns)
+    fails io.Error {
   require not line.is_empty()
 
   // It only writes under the lock, and succeeds only once all that it wrote is synced.
@@ -151,7 +158,7 @@ fn append_line(folder: grants.Writable, file: grants.File, line: [u8]) fails io.
   claim before grants.File.resize(_, _) { is_locked() }
   claim if succeeds { grants.File.write_at returned _ and has_synced_every_write() }
 
-  wait_for_lock(file)
+  wait_for_lock(file, turns)
   size = size_of(file)
   end = start_of_line(file, size)
   if end < size {
@@ -181,10 +188,10 @@ fn write_newline(file: grants.File, end: Int) fails io.Error {
 }
 
 // The lock lasts until the file is closed. The port's time limit ends the wait.
-fn wait_for_lock(file: grants.File) fails io.Error {
+fn wait_for_lock(file: grants.File, turns: Turns) fails io.Error {
   loop {
     file.lock(:exclusive) catch io.Error { reason: :busy, .. } {
-      if tasks.sleep(lock_retry_delay) is not :woke { fail file.error(:canceled) }
+      if not turns.wait() { fail file.error(:canceled) }
       continue
     }
 

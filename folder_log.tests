@@ -167,6 +167,21 @@ test "a burst of writers doesn't crowd out the one that has the lock" {
   expect read_all().size == ids.size
 }
 
+test "a waiter that gives up doesn't hold up the ones before it" {
+  started = Clock.now()
+  _ = tasks.all(
+    () => {
+      _ = tasks.sleep(10ms)
+      _ = tasks.within(10ms, () => PredictionLog.append(entry("impatient")))
+    },
+    () => add("patient"),
+    () => hold_lock(50ms),
+  )
+
+  expect Clock.now() - started < 100ms
+  expect read_all() == [entry("patient")]
+}
+
 type Millis = Int where 0 <= it <= 10
 type Calls = Int where 1 <= it <= 30
 data Caller { starts_after: Millis, calls: Calls, is_reader: Bool }
