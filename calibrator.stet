@@ -170,7 +170,7 @@ spec fn has_read_to_end() -> Bool {
 }
 
 pub fn Calibrator.new(policy: Policy) -> Calibrator {
-  claim result.policy == policy and result.fit is none
+  claim result.policy == policy and result.fit is none and result.retrained_at is none
   claim result.applied.is_empty() and result.log_position == 0
 
   Calibrator { policy }
@@ -257,6 +257,7 @@ pub fn Calibrator.pull(edit self) fails Problem uses LabelSource, PredictionLog 
   }
 
   claim before PredictionLog.read(from) { from == read_up_to(old @log_position) }
+  claim identical(@fit, old @fit) and @retrained_at == old @retrained_at
 
   // It starts from the log's last cursor, and skips no page.
   claim before LabelSource.fetch(cursor) {
@@ -314,6 +315,7 @@ pub fn Calibrator.refit(edit self, now: Moment) -> Fit fails Problem uses Predic
   claim if succeeds { identical(@fit, some(result)) } else { identical(@fit, old @fit) }
   claim succeeds == has_read_to_end() and PredictionLog.read called
   claim if succeeds { @is_fit_at(result, now) }
+  claim @retrained_at == old @retrained_at
   claim before PredictionLog.read(from) { from == read_up_to(old @log_position) }
 
   @catch_up()

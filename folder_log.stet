@@ -35,6 +35,7 @@ pub FolderLog is PredictionLog {
   fn append(self, entry: Entry) -> PredictionLog.append uses files, tasks {
     claim if result is :saved { append_line returned _ }
     claim before append_line(_, _, line, _) { line == line_of(entry).bytes }
+    claim never uses files except [FolderLog.with_file, append_line]
 
     line = line_of(entry)
 
@@ -48,6 +49,8 @@ pub FolderLog is PredictionLog {
   }
 
   fn read(self, from: Size) -> PredictionLog.read uses files, tasks {
+    claim never uses files except [FolderLog.with_file, read_lines]
+
     (bytes, file_size) = @with_file(file => read_lines(file, from, @turns)) catch e {
       return if e.reason is :canceled { :canceled } else { :failed(e.unquoted()) }
     }
@@ -121,9 +124,10 @@ fn read_lines(file: grants.File, from: Size, turns: Turns) -> (List<u8>, Size) f
   claim if succeeds { from + result.0.size <= result.1 }
   claim if succeeds and from < result.1 { result.0.size > 0 }
 
-  // It only writes under the lock, and syncs what it wrote.
+  // It only writes under the lock, syncs what it wrote, and cuts nothing off.
   claim before grants.File.write_at(_, _, _) { is_locked() }
   claim if succeeds { has_synced_every_write() }
+  claim never uses grants.File.resize
 
   wait_for_lock(file, turns)
   size = size_of(file)
