@@ -195,6 +195,20 @@ test "an empty page doesn't end a pull, and its cursor is kept" {
   expect LabelSource.fetch.calls.map(call => call.args.cursor) == ["", "x", "y"]
 }
 
+test "logging an empty cursor pulls again the labels of a deleted entry" {
+  var model = Calibrator.new(policy), restarted = Calibrator.new(policy)
+  for id in ["a", "b"] {
+    predict(id)
+    LabelSource.send(id, :positive, :late(0s))
+    model.pull()
+  }
+
+  _ = PredictionLog.entries.remove(1)
+  expect restarted.retrain(Clock.now()).counts == Counts { labeled_positive: 1, pending: 1 }
+  expect PredictionLog.append(:labels(Pulled { labels: [], cursor: "" })) == :saved
+  expect restarted.retrain(Clock.now()).counts == Counts { labeled_positive: 2 }
+}
+
 test "a canceled call is reported as canceled, and not as a success or an outage" {
   var model = Calibrator.new(policy)
   PredictionLog.append.answer_next(:canceled)
