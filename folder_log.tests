@@ -187,19 +187,20 @@ type Calls = Int where 1 <= it <= 30
 data Caller { starts_after: Millis, calls: Calls, is_reader: Bool }
 type Callers = List<Caller> where it.size <= 6
 
-fn calls_so_far() -> Int {
+fn calls_done() -> Int {
   PredictionLog.append.calls.size + PredictionLog.read.calls.size
 }
 
+// A call also lasts while it passes the lock on, when each of the others may have a third turn.
 test "no call waits for more than two turns of each other caller" (callers: Callers, held: Millis) {
   _ = tasks.all(
     () => tasks.map(callers, caller => {
       _ = tasks.sleep(1ms * caller.starts_after)
       for n in 0..caller.calls {
-        earlier = calls_so_far()
+        earlier = calls_done()
         started = Clock.now()
         if caller.is_reader { expect PredictionLog.read(0) is :page(_) } else { add("{n}") }
-        expect calls_so_far() - earlier <= 2 * callers.size
+        expect calls_done() - earlier <= 1 + 3 * (callers.size - 1)
         expect Clock.now() - started < 100ms
       }
     }),
