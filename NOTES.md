@@ -1,29 +1,36 @@
 # Notes
 
 ## Open questions about the spec
-- **Does a label count before its prediction's grace period ends?** The spec doesn't say. If the source reports positives sooner than negatives, or only positives, counting them at once overstates the rates, since the young negatives are still left out. Waiting makes the map slower to follow drift. So each service has to choose, in `early_labels`, which has no default.
-- **Can a label say "negative"?** Read literally, "counts as a negative only if it has no label" rules that out. We take the sentence to be about unlabeled predictions, as the spec's first line does, so a label can give either outcome.
-- **What if two labels for one prediction disagree?** The positive one wins, so that neither a repeat nor the order of delivery matters. A source can't take a positive back.
-- **May old predictions be forgotten?** The spec puts no limit on how late a label comes, so all are kept, in the log and in memory.
-- **May a very old example be left out?** One that's over 1,000 half-lives older than the newest has no weight, since a float can't hold it. If a range of scores has only such examples, it takes its neighbor's probability, which can turn 0% into 100%. The other choice is to give them all the smallest weight. With a half-life of an hour, that age is six weeks.
-- **Must FolderLog notice that the end of its file is gone?** A file that's cut short, or whose last newline is lost, looks like a torn write, so confirmed entries there go without warning. Noticing would take a second file with the confirmed length, and a third sync for each `record`.
-- **Can a service change its label source?** The log holds one cursor, and doesn't say whose it is. A new source that accepts the old cursor skips its earlier labels, so README.md says how to start again. The other choice is to save a source's name with each cursor.
+- **Must a pattern that lists every field still build?** `Prediction`, `Policy` and `Fit` have new fields, all with defaults, so older code that builds or reads them needs no change. But Stet refuses a pattern such as `Prediction { id, score, at } = p` until it ends with `..`. Avoiding that would take a second type for each of the three.
 
 ## Rules that must always hold
-1. A higher score never gets a lower probability.
+1. For any one model and segment, a higher score never gets a lower probability.
 2. Every probability is between 0 and 1.
-3. An unlabeled prediction never counts as a negative until its grace period has fully passed at the time of the refit.
-4. A label that arrives late replaces that negative.
+3. An unlabeled prediction never counts as a negative until its grace period, which runs from its own time, has fully passed at the time of the refit.
+4. A label that arrives late replaces that negative, for every model that scored its id.
 5. A label that's delivered twice counts once.
-6. The map is the best rising fit to the examples, each of which loses half its weight in a half-life.
+6. Each map is the best rising fit to its own examples alone, each of which loses half its weight in a half-life. A model's examples come from all its predictions, and a segment's from that model's predictions in that segment.
 7. No logged prediction or delivered label is lost, even if a call fails or the service restarts.
+8. One model's predictions never change another model's probabilities.
+9. No probability comes from a map with less than the minimum of evidence, in its positives or in its negatives.
+10. One refit replaces all the maps together, and a failure keeps them all.
 
 ## Other rules that a user would notice
-- The first prediction that's logged with an id stands. A later one with that id is ignored, even if its score or time differs.
+- A missing or empty name means the unnamed model, or no segment. Names are compared, and listed, by their UTF-8 bytes, so the unnamed model comes first.
+- The first prediction that's logged with a model and an id stands. A later one with both is ignored, even if its segment, score or time differs.
+- An example's evidence is 1 if it's as new as its model's newest example, and halves for each half-life that it's older. A model or segment has a map only if it has an example, and its positives and its negatives each reach the minimum. Every refit decides that afresh.
+- Evidence is added up in floats, so a total that's within rounding of the minimum can fall on either side of it. The total that the refit reports is the one that decides.
+- A lookup uses the segment's map if there is one, or else the model's. If the model has no map, there's no probability.
+- A refit lists a model or a segment even if all its predictions are pending.
+- Whether a label counts before its prediction's grace period ends is each service's choice, in `early_labels`, which has no default.
+- A label can give either outcome. If two labels for one id disagree then the positive one wins, so a source can't take a positive back.
+- No prediction is ever forgotten, in the log or in memory, since a label can come at any time.
+- An example that's over 1,000 half-lives older than the newest in its map has no weight there, but is still in the counts. If a range of scores has only such examples, it takes its neighbor's probability, which can turn 0% into 100%. One that's that much older than its model's newest gives no evidence.
+- The log holds one cursor, and doesn't say whose it is. A new label source that accepts the old cursor skips its earlier labels, unless you pull from the start again.
+- FolderLog doesn't notice that the end of its file is gone. If the file is cut short, or its last newline is lost, the confirmed entries there go without warning.
 - A grace period has fully passed at the very moment that it ends.
 - A prediction that's dated after the refit is left out of it, even if it has a label.
-- A label for an unknown id is kept, and counts if that prediction is logged later.
-- An example that's too old to have a weight is still in the counts.
+- A label serves every model's prediction of its id, even one that's logged later. It's unmatched only while no model has that id.
 - FolderLog ignores a last line that has no newline, since a crash can leave one, and the next writer removes it. Any other bad line makes every read fail with its byte offset, until someone mends or deletes that line. Writers carry on after it.
 - FolderLog syncs the log's last line before it gives that to a reader, so a refit can fail while the disk can't be written.
 - Calls that share a FolderLog take turns. Separate FolderLogs, as in other processes, try for the file's lock every 2 ms, in no order.
