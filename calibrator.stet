@@ -72,7 +72,7 @@ Problem is Shown {
 
 const no_answer = "no complete answer came in time"
 
-// Adds predictions to the log. The first one with an id stands, and later ones are ignored.
+// Adds predictions to the log. The first with a model and an id stands, and later ones are ignored.
 pub fn record(take predictions: List<Prediction>) fails Problem uses PredictionLog {
   claim succeeds == ((old predictions).is_empty() or PredictionLog.append returned :saved)
   claim (old predictions).is_empty() or PredictionLog.append called
@@ -201,12 +201,12 @@ pub proof fn never_decreases(model: Calibrator, low: Score, high: Score) {
   }
 }
 
-// Says how a prediction would count in a refit at this time, going by what has been read from the
-// log so far. Returns none if that doesn't have the prediction.
-pub fn Calibrator.standing(self, id: Str, now: Moment) -> Standing? {
-  claim result == @known.standing(id, @policy, now)
+// Says how a model's prediction would count in a refit at this time, going by what has been read
+// from the log so far. Returns none if that doesn't have the prediction.
+pub fn Calibrator.standing(self, id: Str, now: Moment, model: Str = "") -> Standing? {
+  claim result == @known.of_model(model)?.standing(id, @policy, now)
 
-  @known.standing(id, @policy, now)
+  @known.of_model(model)?.standing(id, @policy, now)
 }
 
 // Retrains unless that last succeeded less than `interval` ago, and returns the new fit if it did.

@@ -37,6 +37,22 @@ test "no call cuts a grace period short, however long it is" {
   expect model.standing("a", early + 1us) == :presumed_negative
 }
 
+test "each model's prediction of an id has its own standing" {
+  start = Clock.now()
+  record([
+    Prediction { id: "a", score: 0.5, at: start, model: "v1" },
+    Prediction { id: "a", score: 0.5, at: start + 5h, model: "v2" },
+    Prediction { id: "a", score: 0.5, at: start + 5h, model: "v1", segment: "uk" },
+  ])
+
+  var model = Calibrator.new(policy)
+  now = start + 10h
+  expect model.refit(now).counts == Counts {}
+  expect model.standing("a", now, model: "v1") == :presumed_negative
+  expect model.standing("a", now, model: "v2") == :pending
+  expect model.standing("a", now) is none and model.standing("b", now, model: "v1") is none
+}
+
 test "scores may be on any scale" {
   unit = each(1e-300, 0.001, 1.0, 250.0, 1e300)
   for n in -4..=4 {

@@ -22,21 +22,22 @@ pub data Counts {
 }
 
 pub fn fit_history(history: History, policy: Policy, now: Moment) -> Fit {
-  spec picked = history.examples(policy, now)
+  spec picked = history.of_model("")?.examples(policy, now) else []
 
   claim result.at == now
   claim identical(result.curve, isotonic.fit(weighted(picked, policy.half_life)))
   claim (result.curve is none) == picked.is_empty()
   claim result.counts.presumed_negative == picked.count(example => example.is_presumed)
 
-  examples = history.examples(policy, now)
+  unnamed = history.of_model("")
+  examples = unnamed?.examples(policy, now) else []
   counts = Counts {
     labeled_positive: examples.count(example => example.outcome is :positive),
     labeled_negative: examples.count(
       example => example.outcome is :negative and not example.is_presumed
     ),
     presumed_negative: examples.count(example => example.is_presumed),
-    pending: history.prediction_count() - examples.size,
+    pending: (unnamed?.prediction_count() else 0) - examples.size,
     unmatched_labels: history.unmatched_label_count(),
   }
 

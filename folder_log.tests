@@ -52,6 +52,13 @@ test "the file has a line for each entry" {
   ]
 }
 
+test "a line has a prediction's model and segment, if it names them" {
+  at = Moment.from_seconds(1_800_000_000)
+  named = Prediction { id: "a", score: 0.25, at, model: "v2", segment: "uk" }
+  expect PredictionLog.append(:predictions([named])) == :saved
+  expect contents().utf8_lossy().ends_with(`00.000Z","model":"v2","segment":"uk"}]}` + "\n")
+}
+
 test "lines that are longer than a page are read whole" {
   ids = ["a".repeat(page_bytes), "b", "c".repeat(2 * search_bytes), "d"]
   for id in ids { add(id) }

@@ -5,9 +5,12 @@ must only panic explicitly
 import json { Json }
 import ./isotonic { Outcome, Score }
 
-pub data Prediction is Json { id: Text, score: Score, at: Moment }
+// An empty name means the unnamed model, or no segment.
+pub data Prediction { id: Text, score: Score, at: Moment, model: Text = "", segment: Text = "" }
 
-// The true outcome of the prediction that has this id.
+pub Prediction is Json { omits_defaults = true }
+
+// The true outcome of every model's prediction that has this id.
 pub data Label is Json { id: Text, outcome: Outcome }
 
 // What to do with a label whose prediction is still in its grace period.
@@ -39,21 +42,22 @@ spec fn Policy.counts(self, made_at: Moment, is_labeled: Bool, now: Moment) -> B
   now - made_at >= @grace_period or (is_labeled and @early_labels is :count and made_at <= now)
 }
 
-type Scored { score: Score, at: Moment }
+type Scored { score: Score, at: Moment, segment: Text }
 
 // A label may arrive before its prediction is logged, so the two are kept apart.
 pub type History {
-  predictions: Map<Text, Scored>,
+  models: Map<Text, Map<Text, Scored>>,  // each model's predictions, by id
   labels: Map<Text, Outcome>,
   pub readonly added_predictions: ProofOnly<List<Prediction>> = proof_only([]),
   pub readonly added_labels: ProofOnly<List<Label>> = proof_only([]),
 }
-  // It has the first prediction that was added with each id, and no others.
-  claim every id: Text {
-    if @added_predictions.first_where(added => added.id == id) is some(first) {
-      @predictions.get(id) == Scored { score: first.score, at: first.at }
+  // It has the first prediction that was added with each model and id, and no others.
+  claim every model: Text, id: Text {
+    first = @added_predictions.first_where(added => added.model == model and added.id == id)
+    if first is some(added) {
+      @find(model, id) == Scored { score: added.score, at: added.at, segment: added.segment }
     } else {
-      not @predictions.has(id)
+      @find(model, id) is none
     }
   }
 
@@ -69,40 +73,48 @@ pub type History {
       }
   }
 
+spec fn History.find(self, model: Str, id: Str) -> Scored? { @models.get(model)?.get(id) }
+
 pub fn History.new() -> History {
   claim result.added_predictions.is_empty() and result.added_labels.is_empty()
 
-  History { predictions: Map(), labels: Map() }
+  History { models: Map(), labels: Map() }
 }
 
-// The first prediction with an id stands, so logging one again changes nothing.
+// The first prediction with a model and an id stands, so logging one again changes nothing.
 pub fn History.add_prediction(edit self, prediction: Prediction) {
-  spec scored = Scored { score: prediction.score, at: prediction.at }
+  spec model = prediction.model
+  spec scored = Scored { score: prediction.score, at: prediction.at, segment: prediction.segment }
 
   claim identical(@labels, old @labels)
-  claim if (old @predictions).has(prediction.id) {
-    identical(@predictions, old @predictions)
+  claim if (old self).find(model, prediction.id) is not none {
+    identical(@models, old @models)
   } else {
-    @predictions.get(prediction.id) == scored
+    @find(model, prediction.id) == scored
   }
 
   claim every other: Text {
-    other == prediction.id or identical(@predictions.get(other), (old @predictions).get(other))
+    other == prediction.id or identical(@find(model, other), (old self).find(model, other))
+  }
+
+  claim every other: Text {
+    other == model or identical(@models.get(other), (old @models).get(other))
   }
 
   claim identical(@added_predictions, old @added_predictions + [prediction])
   claim @added_labels == old @added_labels
 
   @added_predictions = proof_only(@added_predictions + [prediction])
-  if @predictions.has(prediction.id) { return }
-  @predictions[prediction.id] = Scored { score: prediction.score, at: prediction.at }
+  edit predictions = @models.get_or_insert(prediction.model, Map())
+  Prediction { id, score, at, segment, model: _ } = prediction
+  if not predictions.has(id) { predictions[id] = Scored { score, at, segment } }
 }
 
 // If labels disagree then the positive one wins, so neither repeats nor their order can matter.
 pub fn History.add_label(edit self, label: Label) {
   spec known = (old @labels).get(label.id)
 
-  claim identical(@predictions, old @predictions)
+  claim identical(@models, old @models)
   claim @labels.get(label.id) == if known == :positive { Outcome.positive } else { label.outcome }
   claim every other: Text {
     other == label.id or @labels.get(other) == (old @labels).get(other)
@@ -115,8 +127,32 @@ pub fn History.add_label(edit self, label: Label) {
   if label.outcome is :positive or not @labels.has(label.id) { @labels[label.id] = label.outcome }
 }
 
+// This goes through the predictions, since asking every model about every label would be slow once
+// there are many models.
+pub fn History.unmatched_label_count(self) -> Int {
+  var is_matched = List.filled(@labels.size, false)
+  for _, predictions in @models {
+    for id, _ in predictions {
+      if @labels.position(id) is some(at) { is_matched[at] = true }
+    }
+  }
+
+  is_matched.count(matched => not matched)
+}
+
+// One model's predictions, and the labels. What's worked out from this can't depend on any other
+// model's predictions.
+pub type ModelHistory { predictions: read Map<Text, Scored>, labels: read Map<Text, Outcome> }
+
+// Returns none if the model has no prediction.
+pub fn History.of_model(self, model: Str) -> ModelHistory? {
+  from self
+
+  ModelHistory { predictions: try @models.get(model), labels: @labels }
+}
+
 // Returns none if no prediction has this id.
-pub fn History.standing(self, id: Str, policy: Policy, now: Moment) -> Standing? {
+pub fn ModelHistory.standing(self, id: Str, policy: Policy, now: Moment) -> Standing? {
   claim (result is none) == not @predictions.has(id)
   claim if @predictions.get(id) is some(scored) {
     if not policy.counts(scored.at, @labels.has(id), now) {
@@ -132,16 +168,19 @@ pub fn History.standing(self, id: Str, policy: Policy, now: Moment) -> Standing?
   policy.standing(scored.at, @labels.get(id), now)
 }
 
-pub fn History.prediction_count(self) -> Size { @predictions.size }
-
-pub fn History.unmatched_label_count(self) -> Int {
-  @labels.count((id, _) => not @predictions.has(id))
-}
+pub fn ModelHistory.prediction_count(self) -> Size { @predictions.size }
 
 // A prediction that counts in a refit.
-pub data Example { id: Str, score: Score, at: Moment, outcome: Outcome, is_presumed: Bool }
+pub data Example {
+  id: Str,
+  score: Score,
+  at: Moment,
+  segment: Str,
+  outcome: Outcome,
+  is_presumed: Bool,
+}
 
-pub fn History.examples(self, policy: Policy, now: Moment) -> List<Example> {
+pub fn ModelHistory.examples(self, policy: Policy, now: Moment) -> List<Example> {
   // Nothing is taken for a negative while its label may still be on the way.
   claim every example in result {
     @labels.has(example.id)
@@ -155,7 +194,8 @@ pub fn History.examples(self, policy: Policy, now: Moment) -> List<Example> {
 
   // Each example is a logged prediction, and none counts twice.
   claim every example in result {
-    @predictions.get(example.id) == Scored { score: example.score, at: example.at }
+    @predictions.get(example.id)
+      == Scored { score: example.score, at: example.at, segment: example.segment }
   }
 
   claim every j in 0..result.size {
@@ -192,7 +232,8 @@ pub fn History.examples(self, policy: Policy, now: Moment) -> List<Example> {
       :presumed_negative => (Outcome.negative, true)
     }
 
-    examples.push(Example { id, score: scored.score, at: scored.at, outcome, is_presumed })
+    Scored { score, at, segment } = scored
+    examples.push(Example { id, score, at, segment, outcome, is_presumed })
   }
 
   examples
