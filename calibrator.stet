@@ -27,6 +27,8 @@ pub type EarlyLabels = history.EarlyLabels
 pub type Standing = history.Standing
 pub type Fit = fitting.Fit
 pub type Counts = fitting.Counts
+pub type ModelFit = fitting.ModelFit
+pub type Tally = fitting.Tally
 
 // `cursor` stands for the place just after these labels, and `has_more` says that there are more
 // there now.
@@ -181,7 +183,12 @@ spec fn Calibrator.is_fit_at(self, fit: Fit, now: Moment) -> Bool {
   identical(fit, fitting.fit_history(@known, @policy, now))
 }
 
-// Returns none until a refit has found a prediction that counts.
+// Looks a score up in the latest fit. Returns none if the model has no map there.
+pub fn Calibrator.lookup(self, score: Score, model: Str) -> Probability? {
+  (try @fit).lookup(score, model)
+}
+
+// The same for the unnamed model.
 pub fn Calibrator.probability(self, score: Score) -> Probability? {
   claim if @fit is some(fit) and fit.curve is some(curve) {
     result == curve.probability(score)

@@ -1,18 +1,25 @@
-// Fits a curve to a history, with older examples weighted down.
+// Fits a curve for each model in a history, with older examples weighted down.
 
 must only panic explicitly
 
-import ./history { Example, HalfLife, History, Policy }
-import ./isotonic { Curve, Sample, Weight }
+import ./history { Example, HalfLife, History, ModelHistory, Policy }
+import ./isotonic { Curve, Probability, Sample, Score, Weight }
 
 // A float can't hold a weight that has been halved many more times than this.
 const max_half_lives = 1000.0
 
-// The result of a refit. It has no curve if no prediction counted yet.
-pub data Fit { at: Moment, curve: Curve?, counts: Counts }
+// The result of a refit. The unnamed model's part is in the fields that name no model, and only
+// there, so that a program that names none can still build a Fit or compare with one.
+pub data Fit {
+  at: Moment,
+  curve: Curve?,
+  counts: Counts,
+  named_models: Map<Text, ModelFit> = Map(),
+}
 
-// The first four add up to the number of predictions. If the unmatched labels keep growing, the
-// label source probably spells ids differently from the log.
+// The first four add up to the number of the unnamed model's predictions, and the unmatched labels
+// are for the whole log. If those keep growing, the label source probably spells ids differently
+// from the log.
 pub data Counts {
   labeled_positive: Int = 0,
   labeled_negative: Int = 0,
@@ -21,27 +28,77 @@ pub data Counts {
   unmatched_labels: Int = 0,
 }
 
-pub fn fit_history(history: History, policy: Policy, now: Moment) -> Fit {
-  spec picked = history.of_model("")?.examples(policy, now) else []
+// How a model's predictions stood. These add up to the number of them.
+pub data Tally {
+  labeled_positive: Int = 0,
+  labeled_negative: Int = 0,
+  presumed_negative: Int = 0,
+  pending: Int = 0,
+}
 
+// It has no curve if none of the model's predictions counted yet.
+pub data ModelFit { counts: Tally = Tally {}, curve: Curve? = none }
+
+// Lists every model that has a prediction, in order of name. It copies their curves.
+pub fn Fit.models(self) -> Map<Text, ModelFit> uses nothing {
+  Counts { labeled_positive, labeled_negative, presumed_negative, pending, .. } = @counts
+  counts = Tally { labeled_positive, labeled_negative, presumed_negative, pending }
+  var models = Map<Text, ModelFit>()
+  if counts != Tally {} { models[""] = ModelFit { counts, curve: @curve } }
+  for name, model in @named_models { models[name] = model }
+  models
+}
+
+// Returns none if the model has no map.
+pub fn Fit.lookup(self, score: Score, model: Str) -> Probability? uses nothing {
+  if model.is_empty() { return @curve?.probability(score) }
+  (try @named_models.get(model)).curve?.probability(score)
+}
+
+pub fn fit_history(history: History, policy: Policy, now: Moment) -> Fit {
   claim result.at == now
+
+  var unnamed = ModelFit {}, named_models = Map<Text, ModelFit>()
+  for name in history.model_names().sorted() {
+    known = history.of_model(name) else panic("a listed model has predictions")
+    fit = fit_model(known, policy, now)
+    if name.is_empty() { unnamed = fit } else { named_models[name] = fit }
+  }
+
+  Tally { labeled_positive, labeled_negative, presumed_negative, pending } = unnamed.counts
+  unmatched_labels = history.unmatched_label_count()
+  Fit {
+    at: now,
+    curve: unnamed.curve,
+    counts: Counts {
+      labeled_positive,
+      labeled_negative,
+      presumed_negative,
+      pending,
+      unmatched_labels,
+    },
+    named_models,
+  }
+}
+
+fn fit_model(history: ModelHistory, policy: Policy, now: Moment) -> ModelFit {
+  spec picked = history.examples(policy, now)
+
   claim identical(result.curve, isotonic.fit(weighted(picked, policy.half_life)))
   claim (result.curve is none) == picked.is_empty()
   claim result.counts.presumed_negative == picked.count(example => example.is_presumed)
 
-  unnamed = history.of_model("")
-  examples = unnamed?.examples(policy, now) else []
-  counts = Counts {
+  examples = history.examples(policy, now)
+  counts = Tally {
     labeled_positive: examples.count(example => example.outcome is :positive),
     labeled_negative: examples.count(
       example => example.outcome is :negative and not example.is_presumed
     ),
     presumed_negative: examples.count(example => example.is_presumed),
-    pending: (unnamed?.prediction_count() else 0) - examples.size,
-    unmatched_labels: history.unmatched_label_count(),
+    pending: history.prediction_count() - examples.size,
   }
 
-  Fit { at: now, curve: isotonic.fit(weighted(examples, policy.half_life)), counts }
+  ModelFit { counts, curve: isotonic.fit(weighted(examples, policy.half_life)) }
 }
 
 // Ages are measured from the newest example, and not from the refit. That scales every weight

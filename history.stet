@@ -140,6 +140,8 @@ pub fn History.unmatched_label_count(self) -> Int {
   is_matched.count(matched => not matched)
 }
 
+pub fn History.model_names(self) -> List<Text> { @models.keys() }
+
 // One model's predictions, and the labels. What's worked out from this can't depend on any other
 // model's predictions.
 pub type ModelHistory { predictions: read Map<Text, Scored>, labels: read Map<Text, Outcome> }
