@@ -28,7 +28,10 @@ pub type Standing = history.Standing
 pub type Fit = fitting.Fit
 pub type Counts = fitting.Counts
 pub type ModelFit = fitting.ModelFit
+pub type SegmentFit = fitting.SegmentFit
 pub type Tally = fitting.Tally
+pub type Estimate = fitting.Estimate
+pub type MapKind = fitting.MapKind
 
 // `cursor` stands for the place just after these labels, and `has_more` says that there are more
 // there now.
@@ -183,12 +186,13 @@ spec fn Calibrator.is_fit_at(self, fit: Fit, now: Moment) -> Bool {
   identical(fit, fitting.fit_history(@known, @policy, now))
 }
 
-// Looks a score up in the latest fit. Returns none if the model has no map there.
-pub fn Calibrator.lookup(self, score: Score, model: Str) -> Probability? {
-  (try @fit).lookup(score, model)
+// Looks a score up in the latest fit, by the segment's map if it has one, or else by the model's.
+// Returns none if the model has no map there.
+pub fn Calibrator.lookup(self, score: Score, model: Str, segment: Str = "") -> Estimate? {
+  (try @fit).lookup(score, model, segment)
 }
 
-// The same for the unnamed model.
+// Looks a score up in the unnamed model's map. Returns none if the latest fit has no such map.
 pub fn Calibrator.probability(self, score: Score) -> Probability? {
   claim if @fit is some(fit) and fit.curve is some(curve) {
     result == curve.probability(score)

@@ -1,4 +1,4 @@
-// Fits a curve for each model in a history, with older examples weighted down.
+// Fits a curve for each model and segment in a history, with older examples weighted down.
 
 must only panic explicitly
 
@@ -14,6 +14,7 @@ pub data Fit {
   at: Moment,
   curve: Curve?,
   counts: Counts,
+  segments: Map<Text, SegmentFit> = Map(),
   named_models: Map<Text, ModelFit> = Map(),
 }
 
@@ -28,7 +29,7 @@ pub data Counts {
   unmatched_labels: Int = 0,
 }
 
-// How a model's predictions stood. These add up to the number of them.
+// How a model's or a segment's predictions stood. These add up to the number of them.
 pub data Tally {
   labeled_positive: Int = 0,
   labeled_negative: Int = 0,
@@ -36,23 +37,48 @@ pub data Tally {
   pending: Int = 0,
 }
 
-// It has no curve if none of the model's predictions counted yet.
-pub data ModelFit { counts: Tally = Tally {}, curve: Curve? = none }
+// A model's counts and curve are of all its predictions, whatever their segment. It lists each
+// segment that has one of them, in order of name.
+pub data ModelFit {
+  counts: Tally = Tally {},
+  curve: Curve? = none,
+  segments: Map<Text, SegmentFit> = Map(),
+}
+
+// It has no curve if none of its predictions counted yet.
+pub data SegmentFit { counts: Tally, curve: Curve? }
+
+// A lookup's answer, and whose map it came from.
+pub data Estimate { probability: Probability, map: MapKind }
+pub type MapKind = segment | model
 
 // Lists every model that has a prediction, in order of name. It copies their curves.
 pub fn Fit.models(self) -> Map<Text, ModelFit> uses nothing {
   Counts { labeled_positive, labeled_negative, presumed_negative, pending, .. } = @counts
   counts = Tally { labeled_positive, labeled_negative, presumed_negative, pending }
   var models = Map<Text, ModelFit>()
-  if counts != Tally {} { models[""] = ModelFit { counts, curve: @curve } }
+  if counts != Tally {} {
+    models[""] = ModelFit { counts, curve: @curve, segments: @segments }
+  }
+
   for name, model in @named_models { models[name] = model }
   models
 }
 
-// Returns none if the model has no map.
-pub fn Fit.lookup(self, score: Score, model: Str) -> Probability? uses nothing {
-  if model.is_empty() { return @curve?.probability(score) }
-  (try @named_models.get(model)).curve?.probability(score)
+// Uses the segment's map if it has one, or else the model's. Returns none if the model has no map.
+pub fn Fit.lookup(self, score: Score, model: Str, segment: Str = "") -> Estimate? uses nothing {
+  if model.is_empty() { return estimate(score, @curve, @segments.get(segment)) }
+  named = try @named_models.get(model)
+  estimate(score, named.curve, named.segments.get(segment))
+}
+
+fn estimate(score: Score, model_curve: Curve?, segment: read SegmentFit?) -> Estimate? {
+  fallback = try model_curve
+  if segment is some(part) and part.curve is some(curve) {
+    Estimate { probability: curve.probability(score), map: :segment }
+  } else {
+    Estimate { probability: fallback.probability(score), map: :model }
+  }
 }
 
 pub fn fit_history(history: History, policy: Policy, now: Moment) -> Fit {
@@ -77,6 +103,7 @@ pub fn fit_history(history: History, policy: Policy, now: Moment) -> Fit {
       pending,
       unmatched_labels,
     },
+    segments: unnamed.segments,
     named_models,
   }
 }
@@ -89,16 +116,29 @@ fn fit_model(history: ModelHistory, policy: Policy, now: Moment) -> ModelFit {
   claim result.counts.presumed_negative == picked.count(example => example.is_presumed)
 
   examples = history.examples(policy, now)
+  whole = fit_part(examples, history.prediction_count(), policy)
+  groups =
+    examples.filter(example => not example.segment.is_empty()).group_by(example => example.segment)
+  var segments = Map<Text, SegmentFit>()
+  for (name, size) in history.segment_sizes().into_list().sorted() {
+    segments[name] = fit_part(groups.get(name) else [], size, policy)
+  }
+
+  ModelFit { counts: whole.counts, curve: whole.curve, segments }
+}
+
+// Fits the examples of one segment, or of a whole model.
+fn fit_part(examples: [Example], prediction_count: Int, policy: Policy) -> SegmentFit {
   counts = Tally {
     labeled_positive: examples.count(example => example.outcome is :positive),
     labeled_negative: examples.count(
       example => example.outcome is :negative and not example.is_presumed
     ),
     presumed_negative: examples.count(example => example.is_presumed),
-    pending: history.prediction_count() - examples.size,
+    pending: prediction_count - examples.size,
   }
 
-  ModelFit { counts, curve: isotonic.fit(weighted(examples, policy.half_life)) }
+  SegmentFit { counts, curve: isotonic.fit(weighted(examples, policy.half_life)) }
 }
 
 // Ages are measured from the newest example, and not from the refit. That scales every weight

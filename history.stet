@@ -172,6 +172,16 @@ pub fn ModelHistory.standing(self, id: Str, policy: Policy, now: Moment) -> Stan
 
 pub fn ModelHistory.prediction_count(self) -> Size { @predictions.size }
 
+// Counts the predictions in each segment.
+pub fn ModelHistory.segment_sizes(self) -> Map<Str, Int> {
+  var sizes = Map<Str, Int>()
+  for _, scored in @predictions {
+    if not scored.segment.is_empty() { sizes.increment(scored.segment) }
+  }
+
+  sizes
+}
+
 // A prediction that counts in a refit.
 pub data Example {
   id: Str,

@@ -1,6 +1,9 @@
-// Each model has a map of its own.
+// Each model, and each of its segments, has a map of its own.
 
-import calibrator { Calibrator, LabelSource, Policy, Prediction, PredictionLog, Score, Tally }
+import calibrator {
+  Calibrator, Estimate, LabelSource, Policy, Prediction, PredictionLog, Probability, Score, Tally,
+}
+import tasks
 
 with calibrator
 
@@ -8,11 +11,14 @@ const policy = Policy { grace_period: 48h, half_life: 24h, early_labels: :hold }
 
 fn hour(n: Int) -> Moment { Moment.epoch() + 1h * n }
 
-fn predict(model: Str, id: Str, score: Score, at: Moment = hour(0)) {
-  calibrator.record([Prediction { id, score, at, model }])
+fn predict(model: Str, id: Str, score: Score, segment: Str = "", at: Moment = hour(0)) {
+  calibrator.record([Prediction { id, score, at, model, segment }])
 }
 
 fn label_positive(id: Str) { LabelSource.send(id, :positive, :late(0s)) }
+
+fn by_segment(probability: Probability) -> Estimate { Estimate { probability, map: :segment } }
+fn by_model(probability: Probability) -> Estimate { Estimate { probability, map: :model } }
 
 test "one label serves two models, and no other model borrows their maps" {
   predict("v1", "a", 0.2)
@@ -24,8 +30,8 @@ test "one label serves two models, and no other model borrows their maps" {
   expect maps.lookup(0.5, "v1") is none
   fit = maps.retrain(hour(48))
 
-  for score in [-1.0, 0.2, 0.5, 0.8, 9.0] { expect maps.lookup(score, "v1") == 0.5 }
-  expect maps.lookup(0.1, "v2") == 0.0 and maps.lookup(0.9, "v2") == 1.0
+  for score in [-1.0, 0.2, 0.5, 0.8, 9.0] { expect maps.lookup(score, "v1")?.probability == 0.5 }
+  expect maps.lookup(0.1, "v2")?.probability == 0.0 and maps.lookup(0.9, "v2")?.probability == 1.0
   expect fit.models().keys() == ["v1", "v2"] and fit.counts.unmatched_labels == 0
   for _, model in fit.models() {
     expect model.counts == Tally { labeled_positive: 1, presumed_negative: 1 }
@@ -45,7 +51,7 @@ test "models are listed in order of name, and the unnamed one is today's" {
   expect fit.models().keys() == ["", " ", "V3", "v10", "v2", "é"]
   expect fit.models()[""].counts == Tally { labeled_positive: 1, presumed_negative: 1 }
   expect fit.models()[""].curve == fit.curve
-  expect maps.probability(0.5) == 0.5 and maps.lookup(0.5, "") == 0.5
+  expect maps.probability(0.5) == 0.5 and maps.lookup(0.5, "")?.probability == 0.5
 }
 
 test "a failure keeps every model's map" {
@@ -59,5 +65,61 @@ test "a failure keeps every model's map" {
   if each(false, true) { LabelSource.is_down = true } else { PredictionLog.is_down = true }
   expect maps.retrain(hour(49)) fails _
   expect maps.fit == fit and maps.lookup(0.5, "v3") is none
-  for model in ["", "v1", "v2"] { expect maps.lookup(0.5, model) == 0.0 }
+  for model in ["", "v1", "v2"] { expect maps.lookup(0.5, model)?.probability == 0.0 }
+}
+
+test "each model's first prediction stands, with its segment and its time" {
+  predict("v1", "a", 0.5, segment: "uk")
+  predict("v2", "a", 0.5, at: hour(24))
+  predict("v1", "a", 0.9, segment: "fr")
+  var maps = Calibrator.new(policy)
+  models = maps.retrain(hour(48)).models()
+  expect maps.standing("a", hour(48), model: "v1") == :presumed_negative
+  expect maps.lookup(0.5, "v1") == by_model(0.0) and models["v1"].segments.keys() == ["uk"]
+  expect maps.standing("a", hour(48), model: "v2") == :pending
+  expect models["v2"].counts == Tally { pending: 1 } and models["v2"].curve is none
+
+  label_positive("a")
+  _ = maps.retrain(hour(72))
+  for model in ["v1", "v2"] { expect maps.lookup(0.5, model) == by_model(1.0) }
+}
+
+test "a segment uses its own map once it has an example, and never another model's" {
+  model = each("", "v1")
+  predict(model, "a", 0.5, segment: "uk")
+  predict(model, "b", 0.5, segment: "fr", at: hour(1))
+  predict(model, "c", 0.5)
+  predict("v2", "a", 0.5, segment: "fr")
+  label_positive("a")
+  var maps = Calibrator.new(policy)
+  segments = maps.retrain(hour(48)).models()[model].segments
+
+  expect segments.keys() == ["fr", "uk"] and segments["fr"].counts == Tally { pending: 1 }
+  expect maps.lookup(0.5, model, "uk") == by_segment(1.0)
+  for segment in ["fr", "UK", ""] { expect maps.lookup(0.5, model, segment) == by_model(0.5) }
+}
+
+test "a segment that has gone quiet keeps the map of its own examples" {
+  predict("v1", "a", 0.5, segment: "uk")
+  predict("v1", "b", 0.5, segment: "uk")
+  predict("v1", "c", 0.5, segment: "fr", at: hour(50_000))
+  label_positive("a")
+  var maps = Calibrator.new(policy)
+  _ = maps.retrain(hour(60_000))
+  expect maps.lookup(0.5, "v1", "uk") == by_segment(0.5)
+  expect maps.lookup(0.5, "v1") == by_model(0.0)
+}
+
+test "a copy of the result gives scoring tasks the same lookups, whatever is refitted later" {
+  predict("v1", "a", 0.5, segment: "uk")
+  predict("v1", "b", 0.5)
+  label_positive("a")
+  var maps = Calibrator.new(policy)
+  fit = maps.retrain(hour(48))
+  label_positive("b")
+  _ = maps.retrain(hour(49))
+
+  segments: List<Text> = ["uk", "fr"]
+  expect tasks.map(segments, segment => fit.lookup(0.5, "v1", segment))
+    == [by_segment(1.0), by_model(0.5)]
 }
