@@ -24,12 +24,14 @@ pub type Policy = history.Policy
 pub type GracePeriod = history.GracePeriod
 pub type HalfLife = history.HalfLife
 pub type EarlyLabels = history.EarlyLabels
+pub type MinEvidence = history.MinEvidence
 pub type Standing = history.Standing
 pub type Fit = fitting.Fit
 pub type Counts = fitting.Counts
 pub type ModelFit = fitting.ModelFit
 pub type SegmentFit = fitting.SegmentFit
 pub type Tally = fitting.Tally
+pub type Evidence = fitting.Evidence
 pub type Estimate = fitting.Estimate
 pub type MapKind = fitting.MapKind
 

@@ -3,7 +3,7 @@
 must only panic explicitly
 
 import ./history { Example, HalfLife, History, ModelHistory, Policy }
-import ./isotonic { Curve, Probability, Sample, Score, Weight }
+import ./isotonic { Curve, Outcome, Probability, Sample, Score, Weight }
 
 // A float can't hold a weight that has been halved many more times than this.
 const max_half_lives = 1000.0
@@ -14,6 +14,7 @@ pub data Fit {
   at: Moment,
   curve: Curve?,
   counts: Counts,
+  evidence: Evidence = Evidence {},
   segments: Map<Text, SegmentFit> = Map(),
   named_models: Map<Text, ModelFit> = Map(),
 }
@@ -37,16 +38,21 @@ pub data Tally {
   pending: Int = 0,
 }
 
-// A model's counts and curve are of all its predictions, whatever their segment. It lists each
-// segment that has one of them, in order of name.
+// What the examples of each outcome are worth. One is worth 1 if it's as new as its model's newest
+// example, and half as much for each half-life that it's older.
+pub data Evidence { positive: F64 = 0.0, negative: F64 = 0.0 }
+
+// A model's counts, evidence and curve are of all its predictions, whatever their segment. It lists
+// each segment that has one of them, in order of name.
 pub data ModelFit {
   counts: Tally = Tally {},
+  evidence: Evidence = Evidence {},
   curve: Curve? = none,
   segments: Map<Text, SegmentFit> = Map(),
 }
 
-// It has no curve if none of its predictions counted yet.
-pub data SegmentFit { counts: Tally, curve: Curve? }
+// A segment or a model has no curve if it has no example, or less than the minimum of evidence.
+pub data SegmentFit { counts: Tally, evidence: Evidence, curve: Curve? }
 
 // A lookup's answer, and whose map it came from.
 pub data Estimate { probability: Probability, map: MapKind }
@@ -58,7 +64,7 @@ pub fn Fit.models(self) -> Map<Text, ModelFit> uses nothing {
   counts = Tally { labeled_positive, labeled_negative, presumed_negative, pending }
   var models = Map<Text, ModelFit>()
   if counts != Tally {} {
-    models[""] = ModelFit { counts, curve: @curve, segments: @segments }
+    models[""] = ModelFit { counts, evidence: @evidence, curve: @curve, segments: @segments }
   }
 
   for name, model in @named_models { models[name] = model }
@@ -103,6 +109,7 @@ pub fn fit_history(history: History, policy: Policy, now: Moment) -> Fit {
       pending,
       unmatched_labels,
     },
+    evidence: unnamed.evidence,
     segments: unnamed.segments,
     named_models,
   }
@@ -110,25 +117,37 @@ pub fn fit_history(history: History, policy: Policy, now: Moment) -> Fit {
 
 fn fit_model(history: ModelHistory, policy: Policy, now: Moment) -> ModelFit {
   spec picked = history.examples(policy, now)
+  spec least = F64(policy.min_evidence)
+  spec is_enough = result.evidence.positive >= least and result.evidence.negative >= least
 
-  claim identical(result.curve, isotonic.fit(weighted(picked, policy.half_life)))
-  claim (result.curve is none) == picked.is_empty()
+  claim if is_enough {
+    identical(result.curve, isotonic.fit(weighted(picked, policy.half_life)))
+  }
+
+  claim (result.curve is none) == (picked.is_empty() or not is_enough)
   claim result.counts.presumed_negative == picked.count(example => example.is_presumed)
 
   examples = history.examples(policy, now)
-  whole = fit_part(examples, history.prediction_count(), policy)
+  newest = examples.max_by(example => example.at)?.at else now  // With none, nothing is aged.
+  whole = fit_part(examples, history.prediction_count(), newest, policy)
   groups =
     examples.filter(example => not example.segment.is_empty()).group_by(example => example.segment)
   var segments = Map<Text, SegmentFit>()
   for (name, size) in history.segment_sizes().into_list().sorted() {
-    segments[name] = fit_part(groups.get(name) else [], size, policy)
+    segments[name] = fit_part(groups.get(name) else [], size, newest, policy)
   }
 
-  ModelFit { counts: whole.counts, curve: whole.curve, segments }
+  ModelFit { counts: whole.counts, evidence: whole.evidence, curve: whole.curve, segments }
 }
 
-// Fits the examples of one segment, or of a whole model.
-fn fit_part(examples: [Example], prediction_count: Int, policy: Policy) -> SegmentFit {
+// Fits the examples of one segment, or of a whole model. `newest` is the time of the model's newest
+// example. The evidence fades from then, but the curve depends on these examples alone.
+fn fit_part(
+  examples: [Example],
+  prediction_count: Int,
+  newest: Moment,
+  policy: Policy,
+) -> SegmentFit {
   counts = Tally {
     labeled_positive: examples.count(example => example.outcome is :positive),
     labeled_negative: examples.count(
@@ -138,7 +157,24 @@ fn fit_part(examples: [Example], prediction_count: Int, policy: Policy) -> Segme
     pending: prediction_count - examples.size,
   }
 
-  SegmentFit { counts, curve: isotonic.fit(weighted(examples, policy.half_life)) }
+  evidence = Evidence {
+    positive: worth(examples, :positive, newest, policy.half_life),
+    negative: worth(examples, :negative, newest, policy.half_life),
+  }
+
+  least = F64(policy.min_evidence)
+  is_enough = evidence.positive >= least and evidence.negative >= least
+  curve = if is_enough { isotonic.fit(weighted(examples, policy.half_life)) } else { none }
+  SegmentFit { counts, evidence, curve }
+}
+
+// Adds up the evidence of one outcome. An example that's too old to have a weight gives none.
+fn worth(examples: [Example], outcome: Outcome, newest: Moment, half_life: HalfLife) -> F64 {
+  examples.sum(example => if example.outcome == outcome {
+    decayed_weight(newest - example.at, half_life) else 0.0
+  } else {
+    0.0
+  })
 }
 
 // Ages are measured from the newest example, and not from the refit. That scales every weight

@@ -74,13 +74,20 @@ test "the counts say how each prediction stands" {
   }
 }
 
-test "there's a curve whenever a prediction counts, for any times and policy" (
+test "there's a curve whenever a prediction counts, unless there's a minimum and no positive" (
   predictions: List<Prediction>,
   drawn: Policy,
   now: Moment,
 ) {
   var history = History.new()
   for prediction in predictions { history.add_prediction(prediction) }
-  fit = fit_history(history, drawn, now)
+  fit = fit_history(history, Policy { ..drawn, min_evidence: 0 }, now)
   expect (fit.curve is none) == (fit.counts.presumed_negative == 0)
+  for _, model in fit_history(history, drawn, now).models() {
+    expect (model.curve is none) == (model.counts.presumed_negative == 0 or drawn.min_evidence > 0)
+  }
+
+  for _, model in fit.models() {
+    expect (model.curve is none) == (model.counts.presumed_negative == 0)
+  }
 }

@@ -23,7 +23,14 @@ pub type EarlyLabels = count | hold
 pub type GracePeriod = Duration where it >= 0s
 pub type HalfLife = Duration where it > 0s
 
-pub data Policy { grace_period: GracePeriod, half_life: HalfLife, early_labels: EarlyLabels }
+pub type MinEvidence = Int where it >= 0
+
+pub data Policy {
+  grace_period: GracePeriod,
+  half_life: HalfLife,
+  early_labels: EarlyLabels,
+  min_evidence: MinEvidence = 0,  // what a map's positives must be worth, and its negatives too
+}
 
 // How a prediction counts in a refit. One that's pending is left out.
 pub type Standing = pending | labeled(Outcome) | presumed_negative

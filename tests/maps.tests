@@ -1,7 +1,8 @@
 // Each model, and each of its segments, has a map of its own.
 
 import calibrator {
-  Calibrator, Estimate, LabelSource, Policy, Prediction, PredictionLog, Probability, Score, Tally,
+  Calibrator, Estimate, Evidence, LabelSource, Policy, Prediction, PredictionLog, Probability,
+  Score, Tally,
 }
 import tasks
 
@@ -122,4 +123,75 @@ test "a copy of the result gives scoring tasks the same lookups, whatever is ref
   segments: List<Text> = ["uk", "fr"]
   expect tasks.map(segments, segment => fit.lookup(0.5, "v1", segment))
     == [by_segment(1.0), by_model(0.5)]
+}
+
+test "a thin segment falls back to its model's map, and does so again when its evidence fades" {
+  for n in 0..2 { predict("v1", "uk{n}", 0.5, segment: "uk") }
+  for n in 0..4 { predict("v1", "fr{n}", 0.5, segment: "fr") }
+  for n in 0..4 { predict("v1", "{n}", 0.5) }
+  label_positive("uk0")
+  var maps = Calibrator.new(Policy { ..policy, min_evidence: 1 })
+  _ = maps.retrain(hour(48))
+  expect maps.lookup(0.5, "v1", "uk") == by_segment(0.5)
+  for segment in ["fr", "de", ""] { expect maps.lookup(0.5, "v1", segment) == by_model(0.1) }
+
+  label_positive("fr0")
+  _ = maps.retrain(hour(49))
+  expect maps.lookup(0.5, "v1", "fr") == by_segment(0.25)
+  expect maps.lookup(0.5, "v1", "de") == by_model(0.2)
+
+  predict("v1", "new", 0.5, at: hour(24))
+  _ = maps.retrain(hour(71))
+  expect maps.lookup(0.5, "v1", "uk") == by_segment(0.5)
+  expect maps.lookup(0.5, "v1", "fr") == by_segment(0.25)
+  expect maps.lookup(0.5, "v1", "de") == by_model(0.2)
+
+  v1 = maps.retrain(hour(72)).models()["v1"]
+  expect v1.segments["fr"].evidence == Evidence { positive: 0.5, negative: 1.5 }
+  expect v1.segments["uk"].evidence == Evidence { positive: 0.5, negative: 0.5 }
+  expect v1.evidence == Evidence { positive: 1.0, negative: 5.0 }
+  for segment in ["fr", "uk"] {
+    expect v1.segments[segment].curve is none
+    expect maps.lookup(0.5, "v1", segment) == by_model(1.0 / 6.0)
+  }
+}
+
+test "positives alone aren't enough" {
+  for id in ["a", "b", "c"] { predict("", id, 0.5) }
+  label_positive("a")
+  counting = Policy { ..policy, early_labels: :count }
+  var maps = Calibrator.new(Policy { ..counting, min_evidence: 1 })
+  var without_minimum = Calibrator.new(counting)
+  _ = maps.retrain(hour(1))
+  _ = without_minimum.retrain(hour(1))
+  expect maps.probability(0.5) is none and without_minimum.probability(0.5) == 1.0
+
+  _ = maps.retrain(hour(48))
+  expect maps.probability(0.5) == 1.0 / 3.0
+
+  for id in ["b", "c"] { label_positive(id) }
+  expect maps.retrain(hour(49)).evidence == Evidence { positive: 3.0 }
+  expect maps.probability(0.5) is none
+}
+
+test "another model's newer examples fade nothing" {
+  predict("v1", "a", 0.2)
+  predict("v1", "b", 0.8)
+  label_positive("b")
+  predict("v2", "c", 0.5, at: hour(2000))
+  var maps = Calibrator.new(Policy { ..policy, half_life: 1h, min_evidence: 1 })
+  models = maps.retrain(hour(2048)).models()
+  expect models["v1"].evidence == Evidence { positive: 1.0, negative: 1.0 }
+  expect maps.lookup(0.2, "v1") == by_model(0.0) and maps.lookup(0.8, "v1") == by_model(1.0)
+  expect models["v2"].evidence == Evidence { negative: 1.0 } and maps.lookup(0.5, "v2") is none
+}
+
+test "a minimum is met exactly, and a date far in the future fades nothing" {
+  for n in 0..6 { predict("v1", "{n}", 0.5, segment: "uk") }
+  predict("v1", "future", 0.5, segment: "uk", at: hour(900_000))
+  for id in ["0", "1", "2", "future"] { label_positive(id) }
+  min_evidence = each(0, 3, 4, Int.max_value())
+  var maps = Calibrator.new(Policy { ..policy, early_labels: :count, min_evidence })
+  _ = maps.retrain(hour(48))
+  expect maps.lookup(0.5, "v1", "uk") == if min_evidence <= 3 { by_segment(0.5) } else { none }
 }
