@@ -1,3 +1,4 @@
+import random
 import ./history { Label, Prediction }
 import ./isotonic { Outcome, Score }
 
@@ -89,5 +90,46 @@ test "there's a curve whenever a prediction counts, unless there's a minimum and
 
   for _, model in fit.models() {
     expect (model.curve is none) == (model.counts.presumed_negative == 0)
+  }
+}
+
+// The curve that these predictions would have if they were alone in a log, and had no names.
+fn curve_alone(predictions: [Prediction], labels: [Label], now: Moment) -> Curve? {
+  var history = History.new()
+  for one in predictions {
+    history.add_prediction(Prediction { ..one, model: "", segment: "" })
+  }
+
+  for label in labels { history.add_label(label) }
+  fit_history(history, policy, now).curve
+}
+
+test "each map is exactly what its own predictions would give alone" (seed: u64) {
+  var rng = random.new(seed), history = History.new(), standing = List<Prediction>()
+  span = each(300, 300_000)  // The second is long enough for examples to lose their weight.
+  for _ in 0..100 {
+    prediction = Prediction {
+      id: "{rng.below(40)}",
+      score: F64(rng.below(6)),
+      at: start + 1h * rng.below(span),
+      model: "m".repeat(rng.below(3)),
+      segment: "s".repeat(rng.below(4)),
+    }
+
+    history.add_prediction(prediction)
+    if not standing.any(one => one.id == prediction.id and one.model == prediction.model) {
+      standing.push(prediction)
+    }
+  }
+
+  labels = List.filled_by(20, _ => Label { id: "{rng.below(40)}", outcome: :positive })
+  for label in labels { history.add_label(label) }
+  now = start + 1h * (span - 20)
+  for name, model in fit_history(history, policy, now).models() {
+    own = standing.filter(one => one.model == name)
+    expect model.curve == curve_alone(own, labels, now)
+    for segment, part in model.segments {
+      expect part.curve == curve_alone(own.filter(one => one.segment == segment), labels, now)
+    }
   }
 }

@@ -1,6 +1,9 @@
 // Compares the package with a plain model of the spec, over generated steps.
 
-import calibrator { Calibrator, Counts, Delivery, Label, LabelSource, Outcome, Policy, Prediction }
+import calibrator {
+  Calibrator, Counts, Delivery, Estimate, Evidence, Label, LabelSource, Outcome, Policy, Prediction,
+  SegmentFit, Tally,
+}
 import sim
 import tasks
 
@@ -8,8 +11,20 @@ import tasks
 type Id = a | b | c | d | e
 type Level = Int where -1 <= it <= 2
 type Ticks = Int where 0 <= it <= 4
-type Step = predict(Id, Level) | send(Id, Outcome, List<Ticks>) | wait(Ticks) | retrain | restart
+type Name = Int where 0 <= it <= 2
+type Minimum = Int where 0 <= it <= 2
+
+type Step =
+  | predict(id: Id, level: Level, model: Name, segment: Name, age: Ticks)
+  | send(Id, Outcome, List<Ticks>)
+  | wait(Ticks)
+  | retrain
+  | restart
+
 type Steps = List<Step> where it.size <= 40
+
+// Models and segments have the same names, so that a mix-up would show.
+const names: List<Text> = ["", "y", "x"]
 
 // The units of time and score, since small numbers alone would miss a limit on either. The
 // longest run has to fit in the test clock's 126 years.
@@ -21,15 +36,23 @@ table Scale | tick: Duration | score_unit: F64 {
 }
 
 data World { predictions: List<Prediction> = [], arrivals: List<(Moment, Label)> = [] }
-data Counted { score: F64, weight: F64, is_positive: Bool }
+data Counted { score: F64, at: Moment, weight: F64, is_positive: Bool }
 
 fn World.labels_by(self, now: Moment) -> List<Label> {
   @arrivals.filter(arrival => arrival.0 <= now).map(arrival => arrival.1)
 }
 
-fn World.counted(self, policy: Policy, now: Moment) -> (List<Counted>, Counts) {
-  var counted = List<Counted>(), counts = Counts {}
+// Takes all the model's predictions if the segment is empty.
+fn World.counted(
+  self,
+  model: Str,
+  segment: Str,
+  policy: Policy,
+  now: Moment,
+) -> (List<Counted>, Tally) {
+  var counted = List<Counted>(), counts = Tally {}
   for prediction in @predictions {
+    if prediction.model != model or (segment != "" and prediction.segment != segment) { continue }
     labels = @labels_by(now).filter(label => label.id == prediction.id)
     is_positive = labels.any(label => label.outcome is :positive)
     is_over = now >= prediction.at + policy.grace_period
@@ -47,12 +70,32 @@ fn World.counted(self, policy: Policy, now: Moment) -> (List<Counted>, Counts) {
     }
 
     weight = 0.5.pow((now - prediction.at).float_seconds() / policy.half_life.float_seconds())
-    counted.push(Counted { score: prediction.score, weight, is_positive })
+    counted.push(Counted { score: prediction.score, at: prediction.at, weight, is_positive })
   }
 
-  ids = Set.of(@labels_by(now).map(label => label.id))
-  counts.unmatched_labels = ids.count(id => not @predictions.any(known => known.id == id))
   (counted, counts)
+}
+
+fn World.unmatched_labels(self, now: Moment) -> Int {
+  ids = Set.of(@labels_by(now).map(label => label.id))
+  ids.count(id => not @predictions.any(known => known.id == id))
+}
+
+fn evidence_of(counted: [Counted], all_of_model: [Counted], policy: Policy) -> Evidence {
+  var evidence = Evidence {}
+  for one in counted {
+    var age = 0s
+    for other in all_of_model { age = max(age, other.at - one.at) }
+    worth = 0.5.pow(F64(age.micros()) / F64(policy.half_life.micros()))
+    if one.is_positive { evidence.positive += worth } else { evidence.negative += worth }
+  }
+
+  evidence
+}
+
+fn has_map(counted: [Counted], all_of_model: [Counted], policy: Policy) -> Bool {
+  evidence = evidence_of(counted, all_of_model, policy)
+  not counted.is_empty() and min(evidence.positive, evidence.negative) >= F64(policy.min_evidence)
 }
 
 // The max-min formula for isotonic regression.
@@ -76,37 +119,99 @@ fn best_fit_at(counted: [Counted], score: F64) -> F64 {
   largest
 }
 
-fn expect_agreement(edit model: Calibrator, world: World) {
+fn expect_agreement(edit maps: Calibrator, world: World) {
   now = Clock.now()
-  fit = model.retrain(now)
-  (counted, counts) = world.counted(model.policy, now)
-  expect fit.counts == counts
-  expect (fit.curve is none) == counted.is_empty()
-  for one in counted {
-    expect model.probability(one.score) is some(probability)
-      and probability.is_near(best_fit_at(counted, one.score), 1e-9)
+  fit = maps.retrain(now)
+  (_, unnamed) = world.counted("", "", maps.policy, now)
+  expect fit.counts == Counts {
+    labeled_positive: unnamed.labeled_positive,
+    labeled_negative: unnamed.labeled_negative,
+    presumed_negative: unnamed.presumed_negative,
+    pending: unnamed.pending,
+    unmatched_labels: world.unmatched_labels(now),
+  }
+
+  models = fit.models()
+  expect fit.curve == models.get("")?.curve
+  expect models.keys() == names.filter(name => world.predictions.any(p => p.model == name)).sorted()
+  for name, model in models {
+    whole = SegmentFit { counts: model.counts, evidence: model.evidence, curve: model.curve }
+    expect_listing(whole, world, name, "", maps.policy, now)
+    own = world.predictions.filter(p => p.model == name and p.segment != "")
+    expect model.segments.keys() == Set.of(own.map(p => p.segment)).keys().sorted()
+    for segment, part in model.segments {
+      expect_listing(part, world, name, segment, maps.policy, now)
+    }
+  }
+
+  for model in names {
+    for segment in names { expect_lookups(maps, world, model, segment, now) }
   }
 }
 
-test "it agrees with a plain model" (steps: Steps, grace: Ticks, holds: Bool, scale: Scale)
-    with calibrator {
+fn expect_listing(
+  listed: SegmentFit,
+  world: World,
+  model: Str,
+  segment: Str,
+  policy: Policy,
+  now: Moment,
+) {
+  (all_of_model, _) = world.counted(model, "", policy, now)
+  (counted, counts) = world.counted(model, segment, policy, now)
+  evidence = evidence_of(counted, all_of_model, policy)
+  expect listed.counts == counts
+  expect listed.evidence.positive.is_near(evidence.positive, 1e-9)
+  expect listed.evidence.negative.is_near(evidence.negative, 1e-9)
+  expect (listed.curve is not none) == has_map(counted, all_of_model, policy)
+}
+
+fn expect_lookups(maps: Calibrator, world: World, model: Str, segment: Str, now: Moment) {
+  (all_of_model, _) = world.counted(model, "", maps.policy, now)
+  (of_segment, _) = world.counted(model, segment, maps.policy, now)
+  if not has_map(all_of_model, all_of_model, maps.policy) {
+    expect maps.lookup(0.0, model, segment) is none
+    return
+  }
+
+  is_own = segment != "" and has_map(of_segment, all_of_model, maps.policy)
+  counted = if is_own { of_segment } else { all_of_model }
+  for one in counted {
+    Estimate { probability, map } = maps.lookup(one.score, model, segment) else panic("no map")
+    expect probability.is_near(best_fit_at(counted, one.score), 1e-9)
+    expect (map is :segment) == is_own
+    if model == "" and segment == "" { expect maps.probability(one.score) == probability }
+  }
+}
+
+// `last_model` limits how many models there are, so that some runs give one model many examples.
+test "it agrees with a plain model" (
+  steps: Steps,
+  grace: Ticks,
+  holds: Bool,
+  scale: Scale,
+  min_evidence: Minimum,
+  last_model: Name,
+) with calibrator {
   tick = scale.tick
   sim.set_max_delay(0ms)  // Calls take no time, so that a refit can land exactly on a deadline.
   early_labels: calibrator.EarlyLabels = if holds { :hold } else { :count }
-  policy = Policy { grace_period: tick * grace, half_life: tick * 3, early_labels }
-  var model = Calibrator.new(policy), world = World {}
+  policy = Policy { grace_period: tick * grace, half_life: tick * 3, early_labels, min_evidence }
+  var maps = Calibrator.new(policy), world = World {}
   LabelSource.page_size = 2
   for step in steps {
     match step {
-      :predict(id, level) => {
+      :predict(id, level, model, segment, age) => {
         prediction = Prediction {
           id: id.name,
           score: F64(level) * scale.score_unit,
-          at: Clock.now(),
+          at: Clock.now() - tick * age,
+          model: names[min(model, last_model)],
+          segment: names[segment],
         }
 
         calibrator.record([prediction])
-        if not world.predictions.any(known => known.id == id.name) {
+        if not world.predictions.any(p => p.id == id.name and p.model == prediction.model) {
           world.predictions.push(prediction)
         }
       }
@@ -123,10 +228,10 @@ test "it agrees with a plain model" (steps: Steps, grace: Ticks, holds: Bool, sc
         }
       }
       :wait(ticks) => _ = tasks.sleep(tick * ticks)
-      :retrain => expect_agreement(edit model, world)
-      :restart => model = Calibrator.new(policy)
+      :retrain => expect_agreement(edit maps, world)
+      :restart => maps = Calibrator.new(policy)
     }
   }
 
-  expect_agreement(edit model, world)
+  expect_agreement(edit maps, world)
 }
