@@ -49,3 +49,18 @@ test "a recorded prediction is kept, while others record and retrain" with calib
   var model = Calibrator.new(policy)
   expect model.retrain(now).counts == Counts { presumed_negative: 3 }
 }
+
+test "models that score one id at the same time each keep their own prediction" with calibrator {
+  models: List<Text> = ["", "v1", "v2"]
+  LabelSource.send("a", :positive, :late(0s))
+  now = Clock.now()
+  _ = simulate(only: [], () => tasks.map(models, model => {
+    calibrator.record([Prediction { ..prediction("a"), model, segment: "{model}-uk" }])
+    var trainer = Calibrator.new(policy)
+    expect trainer.retrain(now).models()[model].segments.keys() == ["{model}-uk"]
+    expect trainer.lookup(0.5, model, "{model}-uk")?.probability == 1.0
+  }))
+
+  var restarted = Calibrator.new(policy)
+  expect restarted.refit(now).models().keys() == models
+}
