@@ -217,9 +217,9 @@ pub proof fn never_decreases(model: Calibrator, low: Score, high: Score) {
 // Says how a model's prediction would count in a refit at this time, going by what has been read
 // from the log so far. Returns none if that doesn't have the prediction.
 pub fn Calibrator.standing(self, id: Str, now: Moment, model: Str = "") -> Standing? {
-  claim result == @known.of_model(model)?.standing(id, @policy, now)
+  claim result == @known.of_model(model)?.whole().standing(id, @policy, now)
 
-  @known.of_model(model)?.standing(id, @policy, now)
+  @known.of_model(model)?.whole().standing(id, @policy, now)
 }
 
 // Retrains unless that last succeeded less than `interval` ago, and returns the new fit if it did.

@@ -3,7 +3,7 @@
 must only panic explicitly
 
 import ./history { Example, HalfLife, History, ModelHistory, Policy }
-import ./isotonic { Curve, Outcome, Probability, Sample, Score, Weight }
+import ./isotonic { Curve, Probability, Sample, Score, Weight }
 
 // A float can't hold a weight that has been halved many more times than this.
 const max_half_lives = 1000.0
@@ -116,7 +116,7 @@ pub fn fit_history(history: History, policy: Policy, now: Moment) -> Fit {
 }
 
 fn fit_model(history: ModelHistory, policy: Policy, now: Moment) -> ModelFit {
-  spec picked = history.examples(policy, now)
+  spec picked = history.whole().examples(policy, now)
   spec least = F64(policy.min_evidence)
   spec is_enough = result.evidence.positive >= least and result.evidence.negative >= least
 
@@ -127,14 +127,13 @@ fn fit_model(history: ModelHistory, policy: Policy, now: Moment) -> ModelFit {
   claim (result.curve is none) == (picked.is_empty() or not is_enough)
   claim result.counts.presumed_negative == picked.count(example => example.is_presumed)
 
-  examples = history.examples(policy, now)
+  examples = history.whole().examples(policy, now)
   newest = examples.max_by(example => example.at)?.at else now  // With none, nothing is aged.
-  whole = fit_part(examples, history.prediction_count(), newest, policy)
-  groups =
-    examples.filter(example => not example.segment.is_empty()).group_by(example => example.segment)
+  whole = fit_part(examples, history.whole().prediction_count(), newest, policy)
   var segments = Map<Text, SegmentFit>()
-  for (name, size) in history.segment_sizes().into_list().sorted() {
-    segments[name] = fit_part(groups.get(name) else [], size, newest, policy)
+  for name in history.segment_names().sorted() {
+    group = history.of_segment(name) else panic("a listed segment has predictions")
+    segments[name] = fit_part(group.examples(policy, now), group.prediction_count(), newest, policy)
   }
 
   ModelFit { counts: whole.counts, evidence: whole.evidence, curve: whole.curve, segments }
@@ -157,24 +156,25 @@ fn fit_part(
     pending: prediction_count - examples.size,
   }
 
-  evidence = Evidence {
-    positive: worth(examples, :positive, newest, policy.half_life),
-    negative: worth(examples, :negative, newest, policy.half_life),
-  }
-
+  evidence = evidence_of(examples, newest, policy.half_life)
   least = F64(policy.min_evidence)
   is_enough = evidence.positive >= least and evidence.negative >= least
   curve = if is_enough { isotonic.fit(weighted(examples, policy.half_life)) } else { none }
   SegmentFit { counts, evidence, curve }
 }
 
-// Adds up the evidence of one outcome. An example that's too old to have a weight gives none.
-fn worth(examples: [Example], outcome: Outcome, newest: Moment, half_life: HalfLife) -> F64 {
-  examples.sum(example => if example.outcome == outcome {
-    decayed_weight(newest - example.at, half_life) else 0.0
-  } else {
-    0.0
-  })
+// An example that's too old to have a weight gives no evidence.
+fn evidence_of(examples: [Example], newest: Moment, half_life: HalfLife) -> Evidence {
+  var evidence = Evidence {}
+  for example in examples {
+    worth = decayed_weight(newest - example.at, half_life) else continue
+    match example.outcome {
+      :positive => evidence.positive += worth
+      :negative => evidence.negative += worth
+    }
+  }
+
+  evidence
 }
 
 // Ages are measured from the newest example, and not from the refit. That scales every weight

@@ -49,22 +49,37 @@ spec fn Policy.counts(self, made_at: Moment, is_labeled: Bool, now: Moment) -> B
   now - made_at >= @grace_period or (is_labeled and @early_labels is :count and made_at <= now)
 }
 
-type Scored { score: Score, at: Moment, segment: Text }
+type Scored { score: Score, at: Moment }
+type ById = Map<Text, Scored>
+
+// One model's predictions. Those that have a segment are kept a second time under its name, so that
+// it can be fitted just as a model is, and the others cost nothing more.
+type Logged { all: ById = Map(), segments: Map<Text, ById> = Map() }
 
 // A label may arrive before its prediction is logged, so the two are kept apart.
 pub type History {
-  models: Map<Text, Map<Text, Scored>>,  // each model's predictions, by id
+  models: Map<Text, Logged>,
   labels: Map<Text, Outcome>,
   pub readonly added_predictions: ProofOnly<List<Prediction>> = proof_only([]),
   pub readonly added_labels: ProofOnly<List<Label>> = proof_only([]),
 }
   // It has the first prediction that was added with each model and id, and no others.
   claim every model: Text, id: Text {
-    first = @added_predictions.first_where(added => added.model == model and added.id == id)
-    if first is some(added) {
-      @find(model, id) == Scored { score: added.score, at: added.at, segment: added.segment }
+    if first_with(@added_predictions, model, id) is some(first) {
+      @find(model, id) == Scored { score: first.score, at: first.at }
     } else {
       @find(model, id) is none
+    }
+  }
+
+  // Each of those is in the segment that it named, and in no other.
+  claim every model: Text, segment: Text, id: Text {
+    if first_with(@added_predictions, model, id) is some(first)
+        and first.segment == segment
+        and segment != "" {
+      @find_in(model, segment, id) == Scored { score: first.score, at: first.at }
+    } else {
+      @find_in(model, segment, id) is none
     }
   }
 
@@ -80,7 +95,15 @@ pub type History {
       }
   }
 
-spec fn History.find(self, model: Str, id: Str) -> Scored? { @models.get(model)?.get(id) }
+spec fn first_with(predictions: [Prediction], model: Str, id: Str) -> Prediction? {
+  predictions.first_where(added => added.model == model and added.id == id)
+}
+
+spec fn History.find(self, model: Str, id: Str) -> Scored? { @models.get(model)?.all.get(id) }
+
+spec fn History.find_in(self, model: Str, segment: Str, id: Str) -> Scored? {
+  @models.get(model)?.segments.get(segment)?.get(id)
+}
 
 pub fn History.new() -> History {
   claim result.added_predictions.is_empty() and result.added_labels.is_empty()
@@ -91,7 +114,7 @@ pub fn History.new() -> History {
 // The first prediction with a model and an id stands, so logging one again changes nothing.
 pub fn History.add_prediction(edit self, prediction: Prediction) {
   spec model = prediction.model
-  spec scored = Scored { score: prediction.score, at: prediction.at, segment: prediction.segment }
+  spec scored = Scored { score: prediction.score, at: prediction.at }
 
   claim identical(@labels, old @labels)
   claim if (old self).find(model, prediction.id) is not none {
@@ -112,9 +135,13 @@ pub fn History.add_prediction(edit self, prediction: Prediction) {
   claim @added_labels == old @added_labels
 
   @added_predictions = proof_only(@added_predictions + [prediction])
-  edit predictions = @models.get_or_insert(prediction.model, Map())
-  Prediction { id, score, at, segment, model: _ } = prediction
-  if not predictions.has(id) { predictions[id] = Scored { score, at, segment } }
+  Prediction { id, score, at, segment, .. } = prediction
+  edit logged = @models.get_or_insert_by(prediction.model, () => Logged {})
+  if logged.all.has(id) { return }
+  logged.all[id] = Scored { score, at }
+  if not segment.is_empty() {
+    logged.segments.get_or_insert(segment, Map())[id] = Scored { score, at }
+  }
 }
 
 // If labels disagree then the positive one wins, so neither repeats nor their order can matter.
@@ -134,13 +161,19 @@ pub fn History.add_label(edit self, label: Label) {
   if label.outcome is :positive or not @labels.has(label.id) { @labels[label.id] = label.outcome }
 }
 
-// This goes through the predictions, since asking every model about every label would be slow once
-// there are many models.
+// For each model, this goes through its predictions or the labels, whichever are fewer. Asking
+// every model about every label would be slow once there are many models.
 pub fn History.unmatched_label_count(self) -> Int {
   var is_matched = List.filled(@labels.size, false)
-  for _, predictions in @models {
-    for id, _ in predictions {
-      if @labels.position(id) is some(at) { is_matched[at] = true }
+  for _, logged in @models {
+    if logged.all.size < @labels.size {
+      for id, _ in logged.all {
+        if @labels.position(id) is some(at) { is_matched[at] = true }
+      }
+    } else {
+      for at in 0..@labels.size {
+        if logged.all.has(@labels.key_at(at)) { is_matched[at] = true }
+      }
     }
   }
 
@@ -151,17 +184,31 @@ pub fn History.model_names(self) -> List<Text> { @models.keys() }
 
 // One model's predictions, and the labels. What's worked out from this can't depend on any other
 // model's predictions.
-pub type ModelHistory { predictions: read Map<Text, Scored>, labels: read Map<Text, Outcome> }
+pub type ModelHistory { logged: read Logged, labels: read Map<Text, Outcome> }
 
 // Returns none if the model has no prediction.
 pub fn History.of_model(self, model: Str) -> ModelHistory? {
   from self
 
-  ModelHistory { predictions: try @models.get(model), labels: @labels }
+  ModelHistory { logged: try @models.get(model), labels: @labels }
+}
+
+// The predictions that one map is fitted from, and the labels.
+pub type Group { predictions: read ById, labels: read Map<Text, Outcome> }
+
+pub fn ModelHistory.whole(self) -> Group { Group { predictions: @logged.all, labels: @labels } }
+
+pub fn ModelHistory.segment_names(self) -> List<Text> { @logged.segments.keys() }
+
+// Returns none if the model has no prediction in this segment.
+pub fn ModelHistory.of_segment(self, segment: Str) -> Group? {
+  from self
+
+  Group { predictions: try @logged.segments.get(segment), labels: @labels }
 }
 
 // Returns none if no prediction has this id.
-pub fn ModelHistory.standing(self, id: Str, policy: Policy, now: Moment) -> Standing? {
+pub fn Group.standing(self, id: Str, policy: Policy, now: Moment) -> Standing? {
   claim (result is none) == not @predictions.has(id)
   claim if @predictions.get(id) is some(scored) {
     if not policy.counts(scored.at, @labels.has(id), now) {
@@ -177,29 +224,12 @@ pub fn ModelHistory.standing(self, id: Str, policy: Policy, now: Moment) -> Stan
   policy.standing(scored.at, @labels.get(id), now)
 }
 
-pub fn ModelHistory.prediction_count(self) -> Size { @predictions.size }
-
-// Counts the predictions in each segment.
-pub fn ModelHistory.segment_sizes(self) -> Map<Str, Int> {
-  var sizes = Map<Str, Int>()
-  for _, scored in @predictions {
-    if not scored.segment.is_empty() { sizes.increment(scored.segment) }
-  }
-
-  sizes
-}
+pub fn Group.prediction_count(self) -> Size { @predictions.size }
 
 // A prediction that counts in a refit.
-pub data Example {
-  id: Str,
-  score: Score,
-  at: Moment,
-  segment: Str,
-  outcome: Outcome,
-  is_presumed: Bool,
-}
+pub data Example { id: Str, score: Score, at: Moment, outcome: Outcome, is_presumed: Bool }
 
-pub fn ModelHistory.examples(self, policy: Policy, now: Moment) -> List<Example> {
+pub fn Group.examples(self, policy: Policy, now: Moment) -> List<Example> {
   // Nothing is taken for a negative while its label may still be on the way.
   claim every example in result {
     @labels.has(example.id)
@@ -213,8 +243,7 @@ pub fn ModelHistory.examples(self, policy: Policy, now: Moment) -> List<Example>
 
   // Each example is a logged prediction, and none counts twice.
   claim every example in result {
-    @predictions.get(example.id)
-      == Scored { score: example.score, at: example.at, segment: example.segment }
+    @predictions.get(example.id) == Scored { score: example.score, at: example.at }
   }
 
   claim every j in 0..result.size {
@@ -251,8 +280,7 @@ pub fn ModelHistory.examples(self, policy: Policy, now: Moment) -> List<Example>
       :presumed_negative => (Outcome.negative, true)
     }
 
-    Scored { score, at, segment } = scored
-    examples.push(Example { id, score, at, segment, outcome, is_presumed })
+    examples.push(Example { id, score: scored.score, at: scored.at, outcome, is_presumed })
   }
 
   examples

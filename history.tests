@@ -10,11 +10,11 @@ fn history_of_one(at: Moment = start) -> History {
 
 // These ask about the unnamed model.
 fn History.standing(self, id: Str, policy: Policy, now: Moment) -> Standing? {
-  @of_model("")?.standing(id, policy, now)
+  @of_model("")?.whole().standing(id, policy, now)
 }
 
 fn History.examples(self, policy: Policy, now: Moment) -> List<Example> {
-  (@of_model("") else panic("it has no predictions")).examples(policy, now)
+  (@of_model("") else panic("it has no predictions")).whole().examples(policy, now)
 }
 
 test "an unlabeled prediction is pending until the last microsecond of its grace period" {
@@ -29,9 +29,8 @@ test "an unlabeled prediction is pending until the last microsecond of its grace
 test "a late label replaces the presumed negative" {
   var history = history_of_one()
   history.add_label(Label { id: "a", outcome: :positive })
-  expect history.examples(each(counting, holding), start + 999h) == [
-    Example { id: "a", score: 0.5, at: start, segment: "", outcome: :positive, is_presumed: false },
-  ]
+  expect history.examples(each(counting, holding), start + 999h)
+    == [Example { id: "a", score: 0.5, at: start, outcome: :positive, is_presumed: false }]
 }
 
 test "an early label counts at once, or is held until the grace period ends" {
@@ -83,7 +82,7 @@ test "a label serves every model, and is unmatched only while none has its id" {
   for id in ["a", "b"] { history.add_label(Label { id, outcome: :positive }) }
   for model in ["v1", "v2"] {
     history.add_prediction(Prediction { id: "a", score: 0.5, at: start, model })
-    expect history.of_model(model)?.standing("a", counting, start) == :labeled(:positive)
+    expect history.of_model(model)?.whole().standing("a", counting, start) == :labeled(:positive)
     expect history.unmatched_label_count() == 1
   }
 
