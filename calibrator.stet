@@ -129,6 +129,7 @@ pub type Calibrator {
   applied: ProofOnly<List<Entry>> = proof_only([]),  // the log, as far as it has been read
 }
   claim every method { @policy == old @policy }
+  claim if @fit is some(fit) { fit.has_no_thin_map(@policy) }
 
   // It knows every prediction and label in those entries, and no others.
   claim identical(@known.added_predictions, @applied.flat_map(entry => predictions_in(entry)))
@@ -191,6 +192,17 @@ spec fn Calibrator.is_fit_at(self, fit: Fit, now: Moment) -> Bool {
 // Looks a score up in the latest fit, by the segment's map if it has one, or else by the model's.
 // Returns none if the model has no map there.
 pub fn Calibrator.lookup(self, score: Score, model: Str, segment: Str = "") -> Estimate? {
+  claim result == @fit?.lookup(score, model, segment)
+
+  // No probability comes from a map with less than the minimum of evidence.
+  claim if result is some(estimate) and @fit is some(fit) {
+    own = fit.of_model(model)
+    match estimate.map {
+      :model => own.evidence.meets(@policy)
+      :segment => own.segments.get(segment) is some(part) and part.evidence.meets(@policy)
+    }
+  }
+
   (try @fit).lookup(score, model, segment)
 }
 
@@ -202,6 +214,8 @@ pub fn Calibrator.probability(self, score: Score) -> Probability? {
     result is none
   }
 
+  claim if result is not none and @fit is some(fit) { fit.evidence.meets(@policy) }
+
   fit = try @fit
   (try fit.curve).probability(score)
 }
@@ -211,6 +225,17 @@ pub proof fn never_decreases(model: Calibrator, low: Score, high: Score) {
 
   claim if model.probability(low) is some(lower) {
     model.probability(high) is some(higher) and 0.0 <= lower <= higher <= 1.0
+  }
+}
+
+// This holds of any Fit, so it covers a scoring task's copy too.
+pub proof fn lookup_never_decreases(fit: Fit, low: Score, high: Score, model: Str, segment: Str) {
+  require low <= high
+
+  claim if fit.lookup(low, model, segment) is some(lower) {
+    fit.lookup(high, model, segment) is some(higher)
+      and higher.map == lower.map
+      and 0.0 <= lower.probability <= higher.probability <= 1.0
   }
 }
 

@@ -2,8 +2,8 @@
 
 must only panic explicitly
 
-import ./history { Example, HalfLife, History, ModelHistory, Policy }
-import ./isotonic { Curve, Probability, Sample, Score, Weight }
+import ./history { Example, Group, HalfLife, History, ModelHistory, Policy }
+import ./isotonic { Curve, Outcome, Probability, Sample, Score, Weight }
 
 // A float can't hold a weight that has been halved many more times than this.
 const max_half_lives = 1000.0
@@ -42,6 +42,10 @@ pub data Tally {
 // example, and half as much for each half-life that it's older.
 pub data Evidence { positive: F64 = 0.0, negative: F64 = 0.0 }
 
+pub spec fn Evidence.meets(self, policy: Policy) -> Bool {
+  @positive >= F64(policy.min_evidence) and @negative >= F64(policy.min_evidence)
+}
+
 // A model's counts, evidence and curve are of all its predictions, whatever their segment. It lists
 // each segment that has one of them, in order of name.
 pub data ModelFit {
@@ -71,8 +75,37 @@ pub fn Fit.models(self) -> Map<Text, ModelFit> uses nothing {
   models
 }
 
+// One model's part of the result, which is empty if it has no prediction.
+pub spec fn Fit.of_model(self, model: Str) -> ModelFit {
+  if not model.is_empty() { return @named_models.get(model) else ModelFit {} }
+  Counts { labeled_positive, labeled_negative, presumed_negative, pending, .. } = @counts
+  counts = Tally { labeled_positive, labeled_negative, presumed_negative, pending }
+  ModelFit { counts, evidence: @evidence, curve: @curve, segments: @segments }
+}
+
+// Whether every map has the minimum of evidence.
+pub spec fn Fit.has_no_thin_map(self, policy: Policy) -> Bool {
+  every model: Text { @of_model(model).has_no_thin_map(policy) }
+}
+
+spec fn ModelFit.has_no_thin_map(self, policy: Policy) -> Bool {
+  (@curve is none or @evidence.meets(policy))
+    and every _, part in @segments { part.curve is none or part.evidence.meets(policy) }
+}
+
 // Uses the segment's map if it has one, or else the model's. Returns none if the model has no map.
 pub fn Fit.lookup(self, score: Score, model: Str, segment: Str = "") -> Estimate? uses nothing {
+  spec own = @of_model(model)
+
+  claim (result is none) == (own.curve is none)
+  claim if own.curve is some(fallback) {
+    if own.segments.get(segment) is some(part) and part.curve is some(curve) {
+      result == Estimate { probability: curve.probability(score), map: :segment }
+    } else {
+      result == Estimate { probability: fallback.probability(score), map: :model }
+    }
+  }
+
   if model.is_empty() { return estimate(score, @curve, @segments.get(segment)) }
   named = try @named_models.get(model)
   estimate(score, named.curve, named.segments.get(segment))
@@ -89,9 +122,29 @@ fn estimate(score: Score, model_curve: Curve?, segment: read SegmentFit?) -> Est
 
 pub fn fit_history(history: History, policy: Policy, now: Moment) -> Fit {
   claim result.at == now
+  claim result.has_no_thin_map(policy)
+
+  // Each model's part comes from its own history alone.
+  claim every model: Text {
+    if history.of_model(model) is some(known) {
+      identical(result.of_model(model), fit_model(known, policy, now))
+    } else {
+      identical(result.of_model(model), ModelFit {})
+    }
+  }
 
   var unnamed = ModelFit {}, named_models = Map<Text, ModelFit>()
-  for name in history.model_names().sorted() {
+  names = history.model_names().sorted()
+  for at, name in names {
+    invariant every model: Text {
+      so_far = if model.is_empty() { unnamed } else { named_models.get(model) else ModelFit {} }
+      if names[..at].has(model) and history.of_model(model) is some(done) {
+        identical(so_far, fit_model(done, policy, now))
+      } else {
+        identical(so_far, ModelFit {})
+      }
+    }
+
     known = history.of_model(name) else panic("a listed model has predictions")
     fit = fit_model(known, policy, now)
     if name.is_empty() { unnamed = fit } else { named_models[name] = fit }
@@ -115,38 +168,91 @@ pub fn fit_history(history: History, policy: Policy, now: Moment) -> Fit {
   }
 }
 
+// If two histories agree on a model's predictions and on the labels, nothing else in them matters.
+pub proof fn ignores_other_models(
+  one: History,
+  another: History,
+  policy: Policy,
+  now: Moment,
+  score: Score,
+  model: Str,
+  segment: Str,
+) {
+  require identical(one.of_model(model), another.of_model(model))
+
+  claim if fit_history(one, policy, now) returns first {
+    if fit_history(another, policy, now) returns second {
+      first.lookup(score, model, segment) == second.lookup(score, model, segment)
+    }
+  }
+}
+
 fn fit_model(history: ModelHistory, policy: Policy, now: Moment) -> ModelFit {
   spec picked = history.whole().examples(policy, now)
-  spec least = F64(policy.min_evidence)
-  spec is_enough = result.evidence.positive >= least and result.evidence.negative >= least
-
-  claim if is_enough {
-    identical(result.curve, isotonic.fit(weighted(picked, policy.half_life)))
+  spec latest = picked.max_by(example => example.at)?.at else now
+  spec overall = SegmentFit {
+    counts: result.counts,
+    evidence: result.evidence,
+    curve: result.curve,
   }
 
-  claim (result.curve is none) == (picked.is_empty() or not is_enough)
-  claim result.counts.presumed_negative == picked.count(example => example.is_presumed)
+  claim result.has_no_thin_map(policy)
+
+  // The model's map comes from all its predictions, and a segment's from just those in it.
+  claim identical(overall, fit_part(picked, history.whole().prediction_count(), latest, policy))
+  claim every segment: Text {
+    if history.of_segment(segment) is some(group) {
+      result.segments.get(segment) is some(part)
+        and identical(part, fit_segment(group, latest, policy, now))
+    } else {
+      not result.segments.has(segment)
+    }
+  }
 
   examples = history.whole().examples(policy, now)
   newest = examples.max_by(example => example.at)?.at else now  // With none, nothing is aged.
   whole = fit_part(examples, history.whole().prediction_count(), newest, policy)
   var segments = Map<Text, SegmentFit>()
-  for name in history.segment_names().sorted() {
+  names = history.segment_names().sorted()
+  for at, name in names {
+    invariant every segment: Text {
+      if names[..at].has(segment) and history.of_segment(segment) is some(done) {
+        segments.get(segment) is some(part)
+          and identical(part, fit_segment(done, newest, policy, now))
+      } else {
+        not segments.has(segment)
+      }
+    }
+
     group = history.of_segment(name) else panic("a listed segment has predictions")
-    segments[name] = fit_part(group.examples(policy, now), group.prediction_count(), newest, policy)
+    segments[name] = fit_segment(group, newest, policy, now)
   }
 
   ModelFit { counts: whole.counts, evidence: whole.evidence, curve: whole.curve, segments }
+}
+
+fn fit_segment(group: Group, newest: Moment, policy: Policy, now: Moment) -> SegmentFit {
+  fit_part(group.examples(policy, now), group.prediction_count(), newest, policy)
 }
 
 // Fits the examples of one segment, or of a whole model. `newest` is the time of the model's newest
 // example. The evidence fades from then, but the curve depends on these examples alone.
 fn fit_part(
   examples: [Example],
-  prediction_count: Int,
+  prediction_count: Size,
   newest: Moment,
   policy: Policy,
 ) -> SegmentFit {
+  spec has_enough = result.evidence.meets(policy)
+
+  claim identical(result.evidence, evidence_of(examples, newest, policy.half_life))
+  claim if has_enough {
+    identical(result.curve, isotonic.fit(weighted(examples, policy.half_life)))
+  }
+
+  claim (result.curve is none) == (examples.is_empty() or not has_enough)
+  claim result.counts.presumed_negative == examples.count(example => example.is_presumed)
+
   counts = Tally {
     labeled_positive: examples.count(example => example.outcome is :positive),
     labeled_negative: examples.count(
@@ -165,8 +271,14 @@ fn fit_part(
 
 // An example that's too old to have a weight gives no evidence.
 fn evidence_of(examples: [Example], newest: Moment, half_life: HalfLife) -> Evidence {
+  claim identical(result.positive, worth_of(examples, :positive, newest, half_life))
+  claim identical(result.negative, worth_of(examples, :negative, newest, half_life))
+
   var evidence = Evidence {}
-  for example in examples {
+  for at, example in examples {
+    invariant identical(evidence.positive, worth_of(examples[..at], :positive, newest, half_life))
+    invariant identical(evidence.negative, worth_of(examples[..at], :negative, newest, half_life))
+
     worth = decayed_weight(newest - example.at, half_life) else continue
     match example.outcome {
       :positive => evidence.positive += worth
@@ -175,6 +287,20 @@ fn evidence_of(examples: [Example], newest: Moment, half_life: HalfLife) -> Evid
   }
 
   evidence
+}
+
+// The total weight of the examples that have this outcome.
+spec fn worth_of(
+  examples: [Example],
+  outcome: Outcome,
+  newest: Moment,
+  half_life: HalfLife,
+) -> F64 {
+  last = examples.last() else return 0.0
+  earlier = worth_of(examples[..examples.size - 1], outcome, newest, half_life)
+  if last.outcome != outcome { return earlier }
+  weight = decayed_weight(newest - last.at, half_life) else return earlier
+  earlier + weight
 }
 
 // Ages are measured from the newest example, and not from the refit. That scales every weight

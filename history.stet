@@ -127,8 +127,9 @@ pub fn History.add_prediction(edit self, prediction: Prediction) {
     other == prediction.id or identical(@find(model, other), (old self).find(model, other))
   }
 
+  // Nothing changes for any other model.
   claim every other: Text {
-    other == model or identical(@models.get(other), (old @models).get(other))
+    other == model or identical(@of_model(other), (old self).of_model(other))
   }
 
   claim identical(@added_predictions, old @added_predictions + [prediction])
@@ -205,6 +206,17 @@ pub fn ModelHistory.of_segment(self, segment: Str) -> Group? {
   from self
 
   Group { predictions: try @logged.segments.get(segment), labels: @labels }
+}
+
+// A group has just the predictions that History's claims put there, and all the labels.
+pub proof fn groups_are_as_added(history: History, model: Str, segment: Str, id: Str) {
+  spec whole = history.of_model(model)?.whole()
+  spec part = history.of_model(model)?.of_segment(segment)
+
+  claim identical(whole?.predictions.get(id), history.find(model, id))
+  claim identical(part?.predictions.get(id), history.find_in(model, segment, id))
+  claim if whole is some(group) { identical(group.labels, history.labels) }
+  claim if part is some(group) { identical(group.labels, history.labels) }
 }
 
 // Returns none if no prediction has this id.
