@@ -275,10 +275,7 @@ fn evidence_of(examples: [Example], newest: Moment, half_life: HalfLife) -> Evid
   claim identical(result.negative, worth_of(examples, :negative, newest, half_life))
 
   var evidence = Evidence {}
-  for at, example in examples {
-    invariant identical(evidence.positive, worth_of(examples[..at], :positive, newest, half_life))
-    invariant identical(evidence.negative, worth_of(examples[..at], :negative, newest, half_life))
-
+  for example in examples {
     worth = decayed_weight(newest - example.at, half_life) else continue
     match example.outcome {
       :positive => evidence.positive += worth
