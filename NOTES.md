@@ -21,6 +21,7 @@
 - An example's evidence is 1 if it's as new as its model's newest example, and halves for each half-life that it's older. A model or segment has a map only if it has an example, and its positives and its negatives each reach the minimum. Every refit decides that afresh.
 - Evidence is added up in floats, so a total that's within rounding of the minimum can fall on either side of it. The total that the refit reports is the one that decides.
 - A lookup uses the segment's map if there is one, or else the model's. If the model has no map, there's no probability.
+- An older version of the package ignores the names in a log, so it takes every model's predictions for the unnamed model's.
 - A refit lists a model or a segment even if all its predictions are pending.
 - Whether a label counts before its prediction's grace period ends is each service's choice, in `early_labels`, which has no default.
 - A label can give either outcome. If two labels for one id disagree then the positive one wins, so a source can't take a positive back.
