@@ -1,7 +1,7 @@
 # Notes
 
 ## Open questions about the spec
-- **Must a pattern that lists every field still build?** `Prediction`, `Policy` and `Fit` have new fields, all with defaults, so older code that builds or reads them needs no change. But Stet refuses a pattern such as `Prediction { id, score, at } = p` until it ends with `..`. Avoiding that would take a second type for each of the three.
+- **Is pooling the right answer where smoothing would make a map fall?** The formula for smoothing pulls a thin step further than a heavy one, so it can pull a step past its neighbor. One positive at the top, above 30 positives in 100, with an overall rate of 5% and a smoothing of 20, would give 10% above 26%. That's common in real maps, and it breaks rule 1, so rule 1 wins. Such neighbors become one step, which holds the examples of each, and the added examples of each. Every other step gets just what the formula says.
 
 ## Rules that must always hold
 1. For any one model and segment, a higher score never gets a lower probability.
@@ -9,17 +9,22 @@
 3. An unlabeled prediction never counts as a negative until its grace period, which runs from its own time, has fully passed at the time of the refit.
 4. A label that arrives late replaces that negative, for every model that scored its id.
 5. A label that's delivered twice counts once.
-6. Each map is the best rising fit to its own examples alone, each of which loses half its weight in a half-life. A model's examples come from all its predictions, and a segment's from that model's predictions in that segment.
+6. Each map comes from its own examples alone, each of which loses half its weight in a half-life. It's their best rising fit, with each step then pulled toward that map's overall rate, as if it held `smoothing` more examples at that rate. A model's examples come from all its predictions, and a segment's from that model's predictions in that segment.
 7. No logged prediction or delivered label is lost, even if a call fails or the service restarts.
 8. One model's predictions never change another model's probabilities.
 9. No probability comes from a map with less than the minimum of evidence, in its positives or in its negatives.
 10. One refit replaces all the maps together, and a failure keeps them all.
+11. With a smoothing of 0, every map is exactly the best rising fit.
+12. Smoothing never changes the counts, the evidence, or which models and segments have a map.
 
 ## Other rules that a user would notice
 - A missing or empty name means the unnamed model, or no segment. Names are compared, and listed, by their UTF-8 bytes, so the unnamed model comes first.
 - The first prediction that's logged with a model and an id stands. A later one with both is ignored, even if its segment, score or time differs.
 - An example's evidence is 1 if it's as new as its model's newest example, and halves for each half-life that it's older. A model or segment has a map only if it has an example, and its positives and its negatives each reach the minimum. Every refit decides that afresh.
 - Evidence is added up in floats, so a total that's within rounding of the minimum can fall on either side of it. The total that the refit reports is the one that decides.
+- For smoothing, an example is worth 1 if it's as new as the newest in that same map, so a quiet segment's examples are worth more there than as evidence. Neighbors that smoothing brings to the same probability are one step.
+- Rates are compared in floats, so neighbors whose rates differ only by rounding can stay two steps, and each is then smoothed by itself.
+- A program whose pattern lists every field of a record, such as `Policy`, needs `..` there once a field is added.
 - A lookup uses the segment's map if there is one, or else the model's. If the model has no map, there's no probability.
 - An older version of the package ignores the names in a log, so it takes every model's predictions for the unnamed model's.
 - A refit lists a model or a segment even if all its predictions are pending.
