@@ -77,16 +77,21 @@ pub fn fit(take samples: List<Sample>) -> Curve? {
   }
 
   if samples.is_empty() { return none }
-  ties = pools_by_score(samples)
-  var pools = List<Pool>()
-  for at, tied in ties {
-    invariant pools.is_empty() == (at == 0) and is_rising(pools)
-    invariant at == 0 or pools[0].from == ties[0].from
+  pools = rising(pools_by_score(samples))
+  Curve { steps: pools.map(pool => Step { from: pool.from, probability: pool.rate() }) }
+}
 
-    var pool = tied
+// Joins neighbors until each pool has a higher rate than the one before.
+fn rising(parts: [Pool]) -> List<Pool> {
+  var pools = List<Pool>()
+  for at, part in parts {
+    invariant pools.is_empty() == (at == 0) and is_rising(pools)
+    invariant at == 0 or pools[0].from == parts[0].from
+
+    var pool = part
     while pools.last() is some(last) and last.rate() >= pool.rate() {
       decreases pools.size
-      invariant is_rising(pools) and pool.from <= tied.from
+      invariant is_rising(pools) and pool.from <= part.from
       invariant every earlier in pools { earlier.from < pool.from }
 
       pool = last.joined(pool)
@@ -96,7 +101,7 @@ pub fn fit(take samples: List<Sample>) -> Curve? {
     pools.push(pool)
   }
 
-  Curve { steps: pools.map(pool => Step { from: pool.from, probability: pool.rate() }) }
+  pools
 }
 
 spec fn is_rising(pools: [Pool]) -> Bool {
