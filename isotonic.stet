@@ -8,6 +8,7 @@ import json { Json }
 pub type Score = F64 where it.is_finite()
 pub type Probability = F64 where 0.0 <= it <= 1.0
 pub type Weight = F64 where 0.0 < it <= 1.0
+pub type Smoothing = Int where it >= 0
 pub type Outcome = negative | positive
 
 pub Outcome is Json
@@ -69,16 +70,42 @@ fn Pool.rate(self) -> Probability {
   @positive / total
 }
 
-// Returns the curve with the least weighted squared error, by pooling adjacent violators.
-pub fn fit(take samples: List<Sample>) -> Curve? {
+// Adds that many samples of weight 1, at this rate.
+fn Pool.padded(self, smoothing: Smoothing, rate: Probability) -> Pool {
+  Pool {
+    from: @from,
+    positive: @positive + F64(smoothing) * rate,
+    negative: @negative + F64(smoothing) * (1.0 - rate),
+  }
+}
+
+// Finds the curve with the least weighted squared error, by pooling adjacent violators, and then
+// smooths its steps.
+pub fn fit(take samples: List<Sample>, smoothing: Smoothing = 0) -> Curve? {
   claim (result is none) == (old samples).is_empty()
   claim if result is some(curve) {
     every sample in old samples { curve.steps[0].from <= sample.score }
   }
 
   if samples.is_empty() { return none }
-  pools = rising(pools_by_score(samples))
+  best = rising(pools_by_score(samples))
+  pools = if smoothing == 0 { best } else { smoothed(best, smoothing) }
   Curve { steps: pools.map(pool => Step { from: pool.from, probability: pool.rate() }) }
+}
+
+// Pulls each pool toward the overall rate. A light pool moves further than a heavy one, and may
+// pass it, so they're pooled again to keep the curve from falling.
+fn smoothed(pools: [Pool], smoothing: Smoothing) -> List<Pool> {
+  overall = overall_rate(pools)
+  rising(pools.map(pool => pool.padded(smoothing, overall)))
+}
+
+fn overall_rate(pools: [Pool]) -> Probability {
+  require not pools.is_empty()
+
+  var whole = pools[0]
+  for pool in pools[1..] { whole = whole.joined(pool) }
+  whole.rate()
 }
 
 // Joins neighbors until each pool has a higher rate than the one before.

@@ -2,7 +2,9 @@ fn sample(score: Score, outcome: Outcome, weight: Weight = 1.0) -> Sample {
   Sample { score, outcome, weight }
 }
 
-fn fitted(samples: [Sample]) -> Curve { fit(samples) else panic("there are no samples") }
+fn fitted(samples: [Sample], smoothing: Smoothing = 0) -> Curve {
+  fit(samples, smoothing) else panic("there are no samples")
+}
 
 expect fit([]) is none
 
@@ -70,5 +72,62 @@ test "the fit is the best one, for any scores and weights" (samples: Samples) {
   curve = fit(samples) else return
   for one in samples {
     expect curve.probability(one.score).is_near(best_fit_at(samples, one.score), 1e-12)
+  }
+}
+
+// That many samples of each outcome, at one score.
+fn tied(score: Score, positives: Size, negatives: Size) -> List<Sample> {
+  List.filled(positives, sample(score, :positive))
+    + List.filled(negatives, sample(score, :negative))
+}
+
+fn expect_steps(curve: Curve, expected: [(F64, F64)]) {
+  expect curve.steps.map(step => step.from) == expected.map(((from, _)) => from)
+  for i, step in curve.steps { expect step.probability.is_near(expected[i].1, 1e-12) }
+}
+
+expect fit([], smoothing: 5) is none
+
+test "smoothing pulls a light step further than a heavy one" {
+  curve = fitted(tied(1.0, 0, 6) + tied(2.0, 2, 0), smoothing: 2)
+  expect_steps(curve, [(1.0, 0.5 / 8.0), (2.0, 2.5 / 4.0)])
+}
+
+test "a top step that's pulled below its neighbor joins it, and no other step is affected" {
+  // The overall rate is 5%. By themselves, the last two would give 31 / 120 and then 2 / 21.
+  curve = fitted(tied(1.0, 0, 519) + tied(2.0, 30, 70) + tied(3.0, 1, 0), smoothing: 20)
+  expect_steps(curve, [(1.0, 1.0 / 539.0), (2.0, 33.0 / 141.0)])
+}
+
+test "a bottom step that's pulled above several neighbors joins them all" {
+  // The overall rate is 50%. By themselves, the first three would give 5 / 11, 7 / 110 and 8 / 110.
+  low = tied(1.0, 0, 1) + tied(2.0, 2, 98) + tied(3.0, 3, 97)
+  curve = fitted(low + tied(4.0, 191, 0), smoothing: 10)
+  expect_steps(curve, [(1.0, 20.0 / 231.0), (4.0, 196.0 / 201.0)])
+}
+
+test "steps that smoothing brings to the same probability are one step" {
+  curve = fitted(tied(1.0, 0, 2) + tied(2.0, 1, 5) + tied(3.0, 6, 0), smoothing: 2)
+  expect_steps(curve, [(1.0, 0.25), (3.0, 0.875)])
+}
+
+test "the largest smoothing gives every score the overall rate" {
+  curve = fitted(tied(1.0, 0, 3) + tied(2.0, 1, 0), smoothing: Int.max_value())
+  for score in [1.0, 2.0] { expect curve.probability(score).is_near(0.25, 1e-12) }
+}
+
+test "samples of one outcome give exactly 0 or 1" (samples: Samples, smoothing: Smoothing) {
+  outcome = each(Outcome.all)
+  curve = fit(samples.map(one => Sample { ..one, outcome }), smoothing) else return
+  expect curve.steps.map(step => step.probability) == [if outcome is :positive { 1.0 } else { 0.0 }]
+}
+
+test "smoothing never moves the ends apart" (samples: Samples, smoothing: Smoothing) {
+  best = fit(samples) else return
+  lowest = best.steps[0].probability
+  highest = best.steps[best.steps.size - 1].probability
+  for step in fitted(samples, smoothing).steps {
+    expect lowest - 1e-12 <= step.probability <= highest + 1e-12
+    expect best.steps.any(earlier => earlier.from == step.from)
   }
 }
