@@ -25,6 +25,7 @@ pub type GracePeriod = history.GracePeriod
 pub type HalfLife = history.HalfLife
 pub type EarlyLabels = history.EarlyLabels
 pub type MinEvidence = history.MinEvidence
+pub type Smoothing = isotonic.Smoothing
 pub type Standing = history.Standing
 pub type Fit = fitting.Fit
 pub type Counts = fitting.Counts

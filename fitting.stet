@@ -247,7 +247,7 @@ fn fit_part(
 
   claim identical(result.evidence, evidence_of(examples, newest, policy.half_life))
   claim if has_enough {
-    identical(result.curve, isotonic.fit(weighted(examples, policy.half_life)))
+    identical(result.curve, isotonic.fit(weighted(examples, policy.half_life), policy.smoothing))
   }
 
   claim (result.curve is none) == (examples.is_empty() or not has_enough)
@@ -265,7 +265,12 @@ fn fit_part(
   evidence = evidence_of(examples, newest, policy.half_life)
   least = F64(policy.min_evidence)
   is_enough = evidence.positive >= least and evidence.negative >= least
-  curve = if is_enough { isotonic.fit(weighted(examples, policy.half_life)) } else { none }
+  curve = if is_enough {
+    isotonic.fit(weighted(examples, policy.half_life), policy.smoothing)
+  } else {
+    none
+  }
+
   SegmentFit { counts, evidence, curve }
 }
 
@@ -300,8 +305,8 @@ spec fn worth_of(
   earlier + weight
 }
 
-// Ages are measured from the newest example, and not from the refit. That scales every weight
-// alike, so the curve is the same, and it keeps them from all rounding to 0 after a quiet spell.
+// Ages are measured from the newest example, and not from the refit. So after a quiet spell the
+// weights don't all round to 0, and smoothing pulls no harder than before.
 fn weighted(examples: [Example], half_life: HalfLife) -> List<Sample> {
   // Each example that isn't too old gives one sample, which is weighted by its own age.
   claim if examples.max_by(example => example.at) is some(latest) {

@@ -3,7 +3,7 @@
 must only panic explicitly
 
 import json { Json }
-import ./isotonic { Outcome, Score }
+import ./isotonic { Outcome, Score, Smoothing }
 
 // An empty name means the unnamed model, or no segment.
 pub data Prediction { id: Text, score: Score, at: Moment, model: Text = "", segment: Text = "" }
@@ -30,6 +30,7 @@ pub data Policy {
   half_life: HalfLife,
   early_labels: EarlyLabels,
   min_evidence: MinEvidence = 0,  // what a map's positives must be worth, and its negatives too
+  smoothing: Smoothing = 0,  // how many examples at its map's overall rate are added to each step
 }
 
 // How a prediction counts in a refit. One that's pending is left out.

@@ -1,0 +1,133 @@
+// A policy's smoothing pulls each step toward its map's overall rate.
+
+import calibrator { Calibrator, Counts, Curve, Evidence, LabelSource, Policy, Prediction, Score }
+
+with calibrator
+
+const policy = Policy { grace_period: 48h, half_life: 24h, early_labels: :hold }
+
+fn hour(n: Int) -> Moment { Moment.epoch() + 1h * n }
+
+fn predict(id: Str, score: Score, at: Moment = hour(0), model: Str = "", segment: Str = "") {
+  calibrator.record([Prediction { id, score, at, model, segment }])
+}
+
+fn label_positive(id: Str) { LabelSource.send(id, :positive, :late(0s)) }
+
+fn is_about(probability: F64?, expected: F64) -> Bool {
+  probability is some(found) and found.is_near(expected, 1e-12)
+}
+
+fn expect_steps(curve: Curve?, expected: [(F64, F64)]) {
+  steps = (curve else panic("there's no map")).steps
+  expect steps.map(step => step.from) == expected.map(((from, _)) => from)
+  for i, step in steps { expect is_about(step.probability, expected[i].1) }
+}
+
+test "the ends move in" {
+  predict("a", 0.2)
+  predict("b", 0.8)
+  label_positive("b")
+  var maps = Calibrator.new(Policy { ..policy, smoothing: 2 }), plain = Calibrator.new(policy)
+  expect_steps(maps.retrain(hour(48)).curve, [(0.2, 1.0 / 3.0), (0.8, 2.0 / 3.0)])
+  _ = plain.retrain(hour(48))
+
+  for low in [0.0, 0.2] {
+    expect is_about(maps.probability(low), 1.0 / 3.0) and plain.probability(low) == 0.0
+  }
+
+  for high in [0.8, 1.0] {
+    expect is_about(maps.probability(high), 2.0 / 3.0) and plain.probability(high) == 1.0
+  }
+}
+
+test "added examples aren't evidence" {
+  for n in 0..100 {
+    predict("{n}", if n < 90 { 0.1 } else { 0.9 })
+  }
+
+  for n in 95..100 { label_positive("{n}") }
+  var maps = Calibrator.new(Policy { ..policy, smoothing: 20 })
+  fit = maps.retrain(hour(48))
+  expect is_about(maps.probability(0.1), 1.0 / 110.0) and is_about(maps.probability(0.9), 0.2)
+  expect fit.counts == Counts { labeled_positive: 5, presumed_negative: 95 }
+  expect fit.evidence == Evidence { positive: 5.0, negative: 95.0 }
+
+  var with_minimum = Calibrator.new(Policy { ..policy, smoothing: 20, min_evidence: 6 })
+  _ = with_minimum.retrain(hour(48))
+  for score in [0.1, 0.9] { expect with_minimum.probability(score) is none }
+}
+
+test "equal neighbors are one step" {
+  for (id, score) in [("a", 0.1), ("b", 0.2), ("c", 0.3), ("d", 0.9)] { predict(id, score) }
+  label_positive("d")
+  var maps = Calibrator.new(Policy { ..policy, smoothing: 1 })
+  expect_steps(maps.retrain(hour(48)).curve, [(0.1, 1.0 / 16.0), (0.9, 5.0 / 8.0)])
+  for score in [0.1, 0.2, 0.3] { expect is_about(maps.probability(score), 1.0 / 16.0) }
+  expect is_about(maps.probability(0.9), 5.0 / 8.0)
+}
+
+test "an older example is pulled further" {
+  predict("a", 0.2)
+  predict("b", 0.8, at: hour(24))
+  label_positive("b")
+  var maps = Calibrator.new(Policy { ..policy, smoothing: 1 })
+  for now in [72, 500] {
+    _ = maps.retrain(hour(now))
+    expect is_about(maps.probability(0.2), 4.0 / 9.0) and is_about(maps.probability(0.8), 5.0 / 6.0)
+  }
+}
+
+test "each map has its own rate and worths" {
+  predict("a", 0.2, model: "v1", segment: "uk")
+  predict("b", 0.8, model: "v1", segment: "uk")
+  for id in ["c", "d"] { predict(id, 0.2, at: hour(24), model: "v1") }
+  label_positive("b")
+  var maps = Calibrator.new(Policy { ..policy, smoothing: 2 })
+  fit = maps.retrain(hour(72))
+
+  for (segment, score, expected) in [
+    ("uk", 0.2, 1.0 / 3.0),
+    ("uk", 0.8, 2.0 / 3.0),
+    ("fr", 0.2, 2.0 / 27.0),
+    ("fr", 0.8, 1.0 / 3.0),
+  ] {
+    estimate = maps.lookup(score, "v1", segment) else panic("there's no map")
+    expect is_about(estimate.probability, expected)
+    expect (estimate.map is :segment) == (segment == "uk")
+    expect fit.lookup(score, "v1", segment) == estimate
+  }
+}
+
+test "one outcome, and then a late label" {
+  predict("a", 0.2)
+  predict("b", 0.8)
+  var maps = Calibrator.new(Policy { ..policy, smoothing: 5 })
+  _ = maps.retrain(hour(48))
+  for score in [0.2, 0.8] { expect maps.probability(score) == 0.0 }
+
+  LabelSource.send("b", :positive, :twice(0s, 0s))
+  _ = maps.retrain(hour(49))
+  expect is_about(maps.probability(0.2), 5.0 / 12.0) and is_about(maps.probability(0.8), 7.0 / 12.0)
+}
+
+test "one order at the top never looks safer than the orders below it" {
+  for n in 0..619 {
+    predict("{n}", if n < 100 { 0.8 } else { 0.1 })
+  }
+
+  predict("top", 0.9)
+  for n in 0..30 { label_positive("{n}") }
+  label_positive("top")
+  var maps = Calibrator.new(Policy { ..policy, smoothing: 20 })
+  expect_steps(maps.retrain(hour(48)).curve, [(0.1, 1.0 / 539.0), (0.8, 33.0 / 141.0)])
+  expect maps.probability(0.9) == maps.probability(0.8)
+}
+
+test "a step that rests on one ancient example is worth its added examples alone" {
+  predict("ancient", 0.1)
+  for (id, score) in [("a", 0.5), ("b", 0.5), ("c", 0.9)] { predict(id, score, at: hour(20_000)) }
+  for id in ["b", "c"] { label_positive(id) }
+  var maps = Calibrator.new(Policy { ..policy, smoothing: 3 })
+  expect_steps(maps.retrain(hour(20_048)).curve, [(0.1, 5.0 / 8.0), (0.9, 3.0 / 4.0)])
+}
