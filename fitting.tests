@@ -1,6 +1,6 @@
 import random
 import ./history { Label, Prediction }
-import ./isotonic { Outcome, Score }
+import ./isotonic { Outcome, Score, Smoothing }
 
 const start = Moment.from_seconds(1_800_000_000)
 const policy = Policy { grace_period: 10h, half_life: 100h, early_labels: :count }
@@ -94,14 +94,19 @@ test "there's a curve whenever a prediction counts, unless there's a minimum and
 }
 
 // The curve that these predictions would have if they were alone in a log, and had no names.
-fn curve_alone(predictions: [Prediction], labels: [Label], now: Moment) -> Curve? {
+fn curve_alone(
+  predictions: [Prediction],
+  labels: [Label],
+  smoothing: Smoothing,
+  now: Moment,
+) -> Curve? {
   var history = History.new()
   for one in predictions {
     history.add_prediction(Prediction { ..one, model: "", segment: "" })
   }
 
   for label in labels { history.add_label(label) }
-  fit_history(history, policy, now).curve
+  fit_history(history, Policy { ..policy, smoothing }, now).curve
 }
 
 test "each map is exactly what its own predictions would give alone" (seed: u64) {
@@ -125,11 +130,13 @@ test "each map is exactly what its own predictions would give alone" (seed: u64)
   labels = List.filled_by(20, _ => Label { id: "{rng.below(40)}", outcome: :positive })
   for label in labels { history.add_label(label) }
   now = start + 1h * (span - 20)
-  for name, model in fit_history(history, policy, now).models() {
+  smoothing = each(0, 3)
+  for name, model in fit_history(history, Policy { ..policy, smoothing }, now).models() {
     own = standing.filter(one => one.model == name)
-    expect model.curve == curve_alone(own, labels, now)
+    expect model.curve == curve_alone(own, labels, smoothing, now)
     for segment, part in model.segments {
-      expect part.curve == curve_alone(own.filter(one => one.segment == segment), labels, now)
+      expect part.curve
+        == curve_alone(own.filter(one => one.segment == segment), labels, smoothing, now)
     }
   }
 }

@@ -66,6 +66,22 @@ fn check_large_log() {
 
   if fit.counts != expected { panic("the counts are {fit.counts}, and not {expected}") }
   if restarted.refit(now) != fit { panic("a restart changed the fit") }
+  check_rates(model)
+
+  var smooth = Calibrator.new(Policy { ..policy, smoothing: 5 })
+  smoothed = smooth.refit(now)
+  if smoothed.counts != fit.counts or smoothed.evidence != fit.evidence {
+    panic("smoothing changed the counts or the evidence")
+  }
+
+  if smooth.probability(0.0) == 0.0 or smooth.probability(1.0) == 1.0 {
+    panic("smoothing left an end where it was")
+  }
+
+  check_rates(smooth)
+}
+
+fn check_rates(model: Calibrator) {
   for tenths in 0..=10 {
     score = F64(tenths) / 10.0
     probability = model.probability(score) else panic("there's no curve")

@@ -1,8 +1,8 @@
 // Compares the package with a plain model of the spec, over generated steps.
 
 import calibrator {
-  Calibrator, Counts, Delivery, Estimate, Evidence, Label, LabelSource, Outcome, Policy, Prediction,
-  SegmentFit, Tally,
+  Calibrator, Counts, Curve, Delivery, Estimate, Evidence, Label, LabelSource, ModelFit, Outcome,
+  Policy, Prediction, SegmentFit, Tally,
 }
 import sim
 import tasks
@@ -13,6 +13,7 @@ type Level = Int where -1 <= it <= 2
 type Ticks = Int where 0 <= it <= 4
 type Name = Int where 0 <= it <= 2
 type Minimum = Int where 0 <= it <= 2
+type Added = Int where 1 <= it <= 20
 
 type Step =
   | predict(id: Id, level: Level, model: Name, segment: Name, age: Ticks)
@@ -119,7 +120,86 @@ fn best_fit_at(counted: [Counted], score: F64) -> F64 {
   largest
 }
 
-fn expect_agreement(edit maps: Calibrator, world: World) {
+// A step of the best fit, with what it's worth once the added examples are in.
+data Padded { from: F64, positive: F64, total: F64 }
+
+fn padded_steps(best: Curve, counted: [Counted], smoothing: Int) -> List<Padded> {
+  var newest = 0.0, positive = 0.0, total = 0.0
+  for one in counted {
+    newest = max(newest, one.weight)
+    total += one.weight
+    if one.is_positive { positive += one.weight }
+  }
+
+  best.steps.map(step => {
+    var padded = Padded {
+      from: step.from,
+      positive: F64(smoothing) * positive / total,
+      total: F64(smoothing),
+    }
+
+    for one in counted.filter(one => best.probability(one.score) == step.probability) {
+      padded.total += one.weight / newest
+      if one.is_positive { padded.positive += one.weight / newest }
+    }
+
+    padded
+  })
+}
+
+// The max-min formula again. If the steps already rise, it gives each its own rate.
+fn smoothed_at(steps: [Padded], at: Size) -> F64 {
+  var largest = 0.0
+  for start in 0..=at {
+    var smallest = 1.0
+    for end in at..steps.size {
+      var positive = 0.0, total = 0.0
+      for step in steps[start..end + 1] {
+        positive += step.positive
+        total += step.total
+      }
+
+      smallest = min(smallest, positive / total)
+    }
+
+    largest = max(largest, smallest)
+  }
+
+  largest
+}
+
+// Compares a fresh calibrator that smooths with `plain`, which doesn't, and has just retrained.
+fn expect_smoothing(plain: Calibrator, world: World, smoothing: Added, now: Moment) {
+  var maps = Calibrator.new(Policy { ..plain.policy, smoothing })
+  fit = maps.refit(now)
+  before = plain.fit else panic("it hasn't retrained")
+  expect fit.counts == before.counts and fit.models().keys() == before.models().keys()
+  for model, best in before.models() {
+    own = fit.models()[model]
+    expect own.segments.keys() == best.segments.keys()
+    for segment in [""] + best.segments.keys() {
+      part = part_of(own, segment)
+      best_part = part_of(best, segment)
+      expect part.counts == best_part.counts and part.evidence == best_part.evidence
+      expect (part.curve is none) == (best_part.curve is none)
+      best_curve = best_part.curve else continue
+      steps = padded_steps(best_curve, world.counted(model, segment, maps.policy, now).0, smoothing)
+      for at, step in steps {
+        estimate = maps.lookup(step.from, model, segment) else panic("no map")
+        expect estimate.probability.is_near(smoothed_at(steps, at), 1e-9)
+        expect part.curve?.probability(step.from) == estimate.probability
+      }
+    }
+  }
+}
+
+// Takes the model's own counts, evidence and curve if the segment is empty.
+fn part_of(model: ModelFit, segment: Str) -> SegmentFit {
+  if segment != "" { return model.segments[segment] }
+  SegmentFit { counts: model.counts, evidence: model.evidence, curve: model.curve }
+}
+
+fn expect_agreement(edit maps: Calibrator, world: World, smoothing: Added) {
   now = Clock.now()
   fit = maps.retrain(now)
   (_, unnamed) = world.counted("", "", maps.policy, now)
@@ -135,8 +215,7 @@ fn expect_agreement(edit maps: Calibrator, world: World) {
   expect fit.curve == models.get("")?.curve
   expect models.keys() == names.filter(name => world.predictions.any(p => p.model == name)).sorted()
   for name, model in models {
-    whole = SegmentFit { counts: model.counts, evidence: model.evidence, curve: model.curve }
-    expect_listing(whole, world, name, "", maps.policy, now)
+    expect_listing(part_of(model, ""), world, name, "", maps.policy, now)
     own = world.predictions.filter(p => p.model == name and p.segment != "")
     expect model.segments.keys() == Set.of(own.map(p => p.segment)).keys().sorted()
     for segment, part in model.segments {
@@ -147,6 +226,8 @@ fn expect_agreement(edit maps: Calibrator, world: World) {
   for model in names {
     for segment in names { expect_lookups(maps, world, model, segment, now) }
   }
+
+  expect_smoothing(maps, world, smoothing, now)
 }
 
 fn expect_listing(
@@ -192,6 +273,7 @@ test "it agrees with a plain model" (
   scale: Scale,
   min_evidence: Minimum,
   last_model: Name,
+  smoothing: Added,
 ) with calibrator {
   tick = scale.tick
   sim.set_max_delay(0ms)  // Calls take no time, so that a refit can land exactly on a deadline.
@@ -228,10 +310,10 @@ test "it agrees with a plain model" (
         }
       }
       :wait(ticks) => _ = tasks.sleep(tick * ticks)
-      :retrain => expect_agreement(edit maps, world)
+      :retrain => expect_agreement(edit maps, world, smoothing)
       :restart => maps = Calibrator.new(policy)
     }
   }
 
-  expect_agreement(edit maps, world)
+  expect_agreement(edit maps, world, smoothing)
 }

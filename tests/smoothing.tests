@@ -1,6 +1,9 @@
 // A policy's smoothing pulls each step toward its map's overall rate.
 
-import calibrator { Calibrator, Counts, Curve, Evidence, LabelSource, Policy, Prediction, Score }
+import calibrator {
+  Calibrator, Counts, Curve, Evidence, Label, LabelPage, LabelSource, Policy, Prediction, Score,
+}
+import random
 
 with calibrator
 
@@ -130,4 +133,25 @@ test "a step that rests on one ancient example is worth its added examples alone
   for id in ["b", "c"] { label_positive(id) }
   var maps = Calibrator.new(Policy { ..policy, smoothing: 3 })
   expect_steps(maps.retrain(hour(20_048)).curve, [(0.1, 5.0 / 8.0), (0.9, 3.0 / 4.0)])
+}
+
+test "20,000 orders whose risk runs from 0.2% to 30% give ends that a team can use" {
+  var rng = random.new(u64(each(0..5))), predictions = List<Prediction>(), labels = List<Label>()
+  for n in 0..20_000 {
+    score = rng.float()
+    predictions.push(Prediction { id: "{n}", score, at: hour(0) })
+    if rng.chance(0.002 * 150.0.pow(score)) { labels.push(Label { id: "{n}", outcome: :positive }) }
+  }
+
+  calibrator.record(predictions)
+  LabelSource.fetch.answer_next(:page(LabelPage { labels, cursor: "end", has_more: false }))
+  var plain = Calibrator.new(Policy { ..policy, min_evidence: 10 })
+  _ = plain.retrain(hour(48))
+  expect plain.probability(0.0) == 0.0
+
+  var maps = Calibrator.new(Policy { ..plain.policy, smoothing: 10 })
+  steps = (maps.refit(hour(48)).curve else panic("there's no map")).steps
+  expect 0.0002 < steps[0].probability < 0.01
+  expect 0.2 < steps[steps.size - 1].probability < 0.4
+  for i in 1..steps.size { expect steps[i - 1].probability < steps[i].probability }
 }
