@@ -2,8 +2,10 @@
 
 must only panic explicitly
 
-import ./history { Example, Group, HalfLife, History, ModelHistory, Policy }
-import ./isotonic { Curve, Outcome, Probability, Sample, Score, Weight }
+import ./history {
+  Example, Group, HalfLife, History, ModelHistory, Policy, examples_ignore_smoothing,
+}
+import ./isotonic { Curve, Outcome, Probability, Sample, Score, Smoothing, Weight }
 
 // A float can't hold a weight that has been halved many more times than this.
 const max_half_lives = 1000.0
@@ -122,12 +124,14 @@ fn estimate(score: Score, model_curve: Curve?, segment: read SegmentFit?) -> Est
 
 pub fn fit_history(history: History, policy: Policy, now: Moment) -> Fit {
   claim result.at == now
+  claim result.counts.unmatched_labels == history.unmatched_label_count()
   claim result.has_no_thin_map(policy)
 
   // Each model's part comes from its own history alone.
   claim every model: Text {
     if history.of_model(model) is some(known) {
-      identical(result.of_model(model), fit_model(known, policy, now))
+      fit_model(known, policy, now) returns _
+        and identical(result.of_model(model), fit_model(known, policy, now))
     } else {
       identical(result.of_model(model), ModelFit {})
     }
@@ -139,7 +143,7 @@ pub fn fit_history(history: History, policy: Policy, now: Moment) -> Fit {
     invariant every model: Text {
       so_far = if model.is_empty() { unnamed } else { named_models.get(model) else ModelFit {} }
       if names[..at].has(model) and history.of_model(model) is some(done) {
-        identical(so_far, fit_model(done, policy, now))
+        fit_model(done, policy, now) returns _ and identical(so_far, fit_model(done, policy, now))
       } else {
         identical(so_far, ModelFit {})
       }
@@ -187,6 +191,64 @@ pub proof fn ignores_other_models(
   }
 }
 
+// Smoothing changes no count and no evidence, and neither gives a map nor takes one away.
+pub proof fn smoothing_only_moves_steps(
+  history: History,
+  policy: Policy,
+  smoothing: Smoothing,
+  now: Moment,
+  model: Text,
+  segment: Text,
+) {
+  claim if fit_history(history, policy, now) returns first {
+    if fit_history(history, Policy { ..policy, smoothing }, now) returns second {
+      first.counts == second.counts
+        and is_alike(first.of_model(model).whole(), second.of_model(model).whole())
+        and is_alike(
+          first.of_model(model).segments.get(segment),
+          second.of_model(model).segments.get(segment),
+        )
+    }
+  }
+
+  if history.of_model(model) is some(known) {
+    model_is_alike(known, policy, smoothing, now, segment)
+  }
+
+  if history.of_model("") is some(known) { model_is_alike(known, policy, smoothing, now, segment) }
+}
+
+proof fn model_is_alike(
+  known: ModelHistory,
+  policy: Policy,
+  smoothing: Smoothing,
+  now: Moment,
+  segment: Text,
+) {
+  claim if fit_model(known, policy, now) returns first {
+    if fit_model(known, Policy { ..policy, smoothing }, now) returns second {
+      is_alike(first.whole(), second.whole())
+        and is_alike(first.segments.get(segment), second.segments.get(segment))
+    }
+  }
+
+  examples_ignore_smoothing(known.whole(), policy, smoothing, now)
+  if known.of_segment(segment) is some(group) {
+    examples_ignore_smoothing(group, policy, smoothing, now)
+  }
+}
+
+spec fn ModelFit.whole(self) -> SegmentFit {
+  SegmentFit { counts: @counts, evidence: @evidence, curve: @curve }
+}
+
+// Whether two parts are the same, apart from their curves' steps.
+spec fn is_alike(one: SegmentFit?, another: SegmentFit?) -> Bool {
+  one?.counts == another?.counts
+    and identical(one?.evidence, another?.evidence)
+    and (one?.curve is none) == (another?.curve is none)
+}
+
 fn fit_model(history: ModelHistory, policy: Policy, now: Moment) -> ModelFit {
   spec picked = history.whole().examples(policy, now)
   spec latest = picked.max_by(example => example.at)?.at else now
@@ -199,10 +261,12 @@ fn fit_model(history: ModelHistory, policy: Policy, now: Moment) -> ModelFit {
   claim result.has_no_thin_map(policy)
 
   // The model's map comes from all its predictions, and a segment's from just those in it.
-  claim identical(overall, fit_part(picked, history.whole().prediction_count(), latest, policy))
+  claim fit_part(picked, history.whole().prediction_count(), latest, policy) returns _
+    and identical(overall, fit_part(picked, history.whole().prediction_count(), latest, policy))
   claim every segment: Text {
     if history.of_segment(segment) is some(group) {
       result.segments.get(segment) is some(part)
+        and fit_segment(group, latest, policy, now) returns _
         and identical(part, fit_segment(group, latest, policy, now))
     } else {
       not result.segments.has(segment)
@@ -218,6 +282,7 @@ fn fit_model(history: ModelHistory, policy: Policy, now: Moment) -> ModelFit {
     invariant every segment: Text {
       if names[..at].has(segment) and history.of_segment(segment) is some(done) {
         segments.get(segment) is some(part)
+          and fit_segment(done, newest, policy, now) returns _
           and identical(part, fit_segment(done, newest, policy, now))
       } else {
         not segments.has(segment)

@@ -298,3 +298,13 @@ pub fn Group.examples(self, policy: Policy, now: Moment) -> List<Example> {
 
   examples
 }
+
+// Smoothing has no say in which predictions count, or how.
+pub proof fn examples_ignore_smoothing(
+  group: Group,
+  policy: Policy,
+  smoothing: Smoothing,
+  now: Moment,
+) {
+  claim identical(group.examples(policy, now), group.examples(Policy { ..policy, smoothing }, now))
+}

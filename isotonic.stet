@@ -87,16 +87,32 @@ pub fn fit(take samples: List<Sample>, smoothing: Smoothing = 0) -> Curve? {
     every sample in old samples { curve.steps[0].from <= sample.score }
   }
 
+  // With no smoothing, the steps are just those that the pooling finds.
+  claim if smoothing == 0 and result is some(curve) {
+    unsmoothed = rising(pools_by_score(old samples))
+    curve.steps.size == unsmoothed.size and every i, step in curve.steps {
+      step.from == unsmoothed[i].from and step.probability == unsmoothed[i].rate()
+    }
+  }
+
   if samples.is_empty() { return none }
   best = rising(pools_by_score(samples))
-  pools = if smoothing == 0 { best } else { smoothed(best, smoothing) }
+  pools = if smoothing == 0 { best } else { smoothed(best, smoothing, overall_rate(best)) }
   Curve { steps: pools.map(pool => Step { from: pool.from, probability: pool.rate() }) }
 }
 
 // Pulls each pool toward the overall rate. A light pool moves further than a heavy one, and may
 // pass it, so they're pooled again to keep the curve from falling.
-fn smoothed(pools: [Pool], smoothing: Smoothing) -> List<Pool> {
-  overall = overall_rate(pools)
+fn smoothed(pools: [Pool], smoothing: Smoothing, overall: Probability) -> List<Pool> {
+  proved require not pools.is_empty() and is_in_order(pools)
+
+  spec padded = pools.map(pool => pool.padded(smoothing, overall))
+
+  claim is_rising(result) and not result.is_empty() and result[0].from == pools[0].from
+
+  // Nothing is pooled again unless the padded pools would fail to rise.
+  claim if is_rising(padded) { identical(result, padded) }
+
   rising(pools.map(pool => pool.padded(smoothing, overall)))
 }
 
@@ -110,16 +126,24 @@ fn overall_rate(pools: [Pool]) -> Probability {
 
 // Joins neighbors until each pool has a higher rate than the one before.
 fn rising(parts: [Pool]) -> List<Pool> {
+  proved require is_in_order(parts)
+
+  claim is_rising(result) and result.is_empty() == parts.is_empty()
+  claim parts.is_empty() or result[0].from == parts[0].from
+  claim if is_rising(parts) { identical(result, parts) }
+
   var pools = List<Pool>()
   for at, part in parts {
     invariant pools.is_empty() == (at == 0) and is_rising(pools)
     invariant at == 0 or pools[0].from == parts[0].from
+    invariant if is_rising(parts) { identical(pools, parts[..at]) }
 
     var pool = part
     while pools.last() is some(last) and last.rate() >= pool.rate() {
       decreases pools.size
       invariant is_rising(pools) and pool.from <= part.from
       invariant every earlier in pools { earlier.from < pool.from }
+      invariant if is_rising(parts) { identical(pools, parts[..at]) and identical(pool, part) }
 
       pool = last.joined(pool)
       _ = pools.pop()
@@ -129,6 +153,12 @@ fn rising(parts: [Pool]) -> List<Pool> {
   }
 
   pools
+}
+
+spec fn is_in_order(pools: [Pool]) -> Bool {
+  every j in 0..pools.size {
+    every i in 0..j { pools[i].from < pools[j].from }
+  }
 }
 
 spec fn is_rising(pools: [Pool]) -> Bool {
@@ -143,9 +173,7 @@ spec fn is_rising(pools: [Pool]) -> Bool {
 // compared, or the fit would depend on the order that they came in.
 fn pools_by_score(take samples: List<Sample>) -> List<Pool> {
   claim result.is_empty() == (old samples).is_empty()
-  claim every j in 0..result.size {
-    every i in 0..j { result[i].from < result[j].from }
-  }
+  claim is_in_order(result)
 
   // No sample is left out of its score's pool.
   claim every sample in old samples {
