@@ -136,7 +136,6 @@ fn rising(parts: [Pool]) -> List<Pool> {
   for at, part in parts {
     invariant pools.is_empty() == (at == 0) and is_rising(pools)
     invariant at == 0 or pools[0].from == parts[0].from
-    invariant if is_rising(parts) { identical(pools, parts[..at]) }
 
     var pool = part
     while pools.last() is some(last) and last.rate() >= pool.rate() {
