@@ -155,3 +155,38 @@ test "20,000 orders whose risk runs from 0.2% to 30% give ends that a team can u
   expect 0.2 < steps[steps.size - 1].probability < 0.4
   for i in 1..steps.size { expect steps[i - 1].probability < steps[i].probability }
 }
+
+// Logs some positives, and then some negatives, with one score and time.
+fn log_orders(score: Score, positives: Size, negatives: Size, at: Moment = hour(0)) {
+  ids = List.filled_by(positives + negatives, n => "{score} {at} {n}")
+  calibrator.record(ids.map(id => Prediction { id, score, at }))
+  for id in ids[..positives] { label_positive(id) }
+}
+
+fn retrained(now: Moment, smoothing: calibrator.Smoothing = 10) -> calibrator.Fit {
+  var maps = Calibrator.new(Policy { ..policy, smoothing })
+  maps.retrain(now)
+}
+
+test "neighbors with the same rate are one step, however their rates round" {
+  log_orders(0.1, 0, 20, at: hour(1))
+  log_orders(0.5, 1, 2)
+  log_orders(0.8, 3, 6)
+  steps = (retrained(hour(49)).curve else panic("there's no map")).steps
+  expect steps.map(step => "{step.from} {step.probability.to_fixed(4)}")
+    == ["0.1 0.0409", "0.5 0.2361"]
+}
+
+test "one faded positive doesn't split a step" {
+  log_orders(0.1, 0, 490, at: hour(2400))
+  log_orders(0.3, 0, 10, at: hour(2400))
+  log_orders(0.5, 30, 70, at: hour(2400))
+  log_orders(0.3, 1, 0)
+  expect_steps(retrained(hour(2448)).curve, [(0.1, 1.0 / 1020.0), (0.5, 61.0 / 220.0)])
+  expect_steps(retrained(hour(2448), smoothing: 0).curve, [(0.1, 0.0), (0.3, 0.0), (0.5, 0.3)])
+}
+
+test "steps that rise once they're smoothed all stay" {
+  for k in 0..=10 { log_orders(F64(k), k, 10 - k) }
+  expect_steps(retrained(hour(48)).curve, List.filled_by(11, k => (F64(k), F64(k + 5) / 20.0)))
+}
