@@ -95,6 +95,13 @@ pub fn fit(take samples: List<Sample>, smoothing: Smoothing = 0) -> Curve? {
     }
   }
 
+  // Smoothing leaves no two steps whose probabilities count as equal.
+  claim if smoothing > 0 and result is some(curve) {
+    every i in 1..curve.steps.size {
+      curve.steps[i].probability - curve.steps[i - 1].probability >= 0.000001
+    }
+  }
+
   if samples.is_empty() { return none }
   best = rising(pools_by_score(samples))
   pools = if smoothing == 0 { best } else { smoothed(best, smoothing, overall_rate(best)) }

@@ -131,3 +131,47 @@ test "smoothing never moves the ends apart" (samples: Samples, smoothing: Smooth
     expect best.steps.any(earlier => earlier.from == step.from)
   }
 }
+
+type Count = Int where 0 <= it <= 4
+type Added = Int where 1 <= it <= 20
+type Copies = Int where 1 <= it <= 3
+
+// There are few scores and small counts, so that neighbors often have the same rate.
+data Batch { score: FewScores, positives: Count, negatives: Count }
+type Batches = [Batch; 6]
+
+fn samples_of(batches: [Batch], weight: Weight) -> List<Sample> {
+  batches
+    .flat_map(batch => tied(F64(batch.score), batch.positives, batch.negatives))
+    .map(one => Sample { ..one, weight })
+}
+
+fn expect_same_answers(one: Curve, another: Curve, samples: [Sample]) {
+  for sample in samples {
+    expect one.probability(sample.score).is_near(another.probability(sample.score), 1e-12)
+  }
+}
+
+test "more samples at a score's rate give the same map, at that score or just above it" (
+  batches: Batches,
+  copies: Copies,
+  smoothing: Added,
+) {
+  samples = samples_of(batches, each(1.0, 0.97, 0.3))
+  more = List.filled(copies, samples).flatten()
+  together = fit(samples + more, smoothing) else return
+  apart = samples + more.map(one => sample(one.score + 0.5, one.outcome, one.weight))
+  expect_same_answers(together, fitted(apart, smoothing), samples)
+}
+
+test "faded samples don't move the scores that have current ones" (
+  batches: Batches,
+  old_batches: Batches,
+  smoothing: Added,
+) {
+  current = samples_of(batches, each(1.0, 0.97))
+  faded = samples_of(old_batches, each(1e-15, 1e-30, 1e-300))
+    .filter(one => current.any(other => other.score == one.score))
+  without = fit(current, smoothing) else return
+  expect_same_answers(without, fitted(faded + current, smoothing), current)
+}
