@@ -22,8 +22,8 @@
 - The first prediction that's logged with a model and an id stands. A later one with both is ignored, even if its segment, score or time differs.
 - An example's evidence is 1 if it's as new as its model's newest example, and halves for each half-life that it's older. A model or segment has a map only if it has an example, and its positives and its negatives each reach the minimum. Every refit decides that afresh.
 - Evidence is added up in floats, so a total that's within rounding of the minimum can fall on either side of it. The total that the refit reports is the one that decides.
-- For smoothing, an example is worth 1 if it's as new as the newest in that same map, so a quiet segment's examples are worth more there than as evidence. Neighbors that smoothing brings to the same probability are one step.
-- Rates are compared in floats, so neighbors whose rates differ only by rounding can stay two steps, and each is then smoothed by itself.
+- For smoothing, an example is worth 1 if it's as new as the newest in that same map, so a quiet segment's examples are worth more there than as evidence.
+- Differences are worked out in floats, so one that's within rounding of smoothing's limit of a millionth can fall on either side of it. With a smoothing of 0 there's no such limit, and neighbors whose rates differ only by rounding can stay two steps.
 - A program whose pattern lists every field of a record, such as `Policy`, needs `..` there once a field is added.
 - A lookup uses the segment's map if there is one, or else the model's. If the model has no map, there's no probability.
 - An older version of the package ignores the names in a log, so it takes every model's predictions for the unnamed model's.

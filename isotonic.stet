@@ -4,6 +4,10 @@ must only panic explicitly
 
 import json { Json }
 
+// Smoothing takes rates or probabilities that are closer than this for equal. Otherwise rounding,
+// or a faded sample, could split a step, and each part would be pulled further than the whole.
+const tolerance = 0.000001
+
 // Any finite number will do, since only the order of scores matters.
 pub type Score = F64 where it.is_finite()
 pub type Probability = F64 where 0.0 <= it <= 1.0
@@ -113,14 +117,14 @@ pub fn fit(take samples: List<Sample>, smoothing: Smoothing = 0) -> Curve? {
 fn smoothed(pools: [Pool], smoothing: Smoothing, overall: Probability) -> List<Pool> {
   proved require not pools.is_empty() and is_in_order(pools)
 
-  spec padded = pools.map(pool => pool.padded(smoothing, overall))
+  spec padded = rising(pools, tolerance).map(pool => pool.padded(smoothing, overall))
 
-  claim is_rising(result) and not result.is_empty() and result[0].from == pools[0].from
+  claim is_rising(result, tolerance) and not result.is_empty() and result[0].from == pools[0].from
 
   // Nothing is pooled again unless the padded pools would fail to rise.
-  claim if is_rising(padded) { identical(result, padded) }
+  claim if is_rising(padded, tolerance) { identical(result, padded) }
 
-  rising(pools.map(pool => pool.padded(smoothing, overall)))
+  rising(rising(pools, tolerance).map(pool => pool.padded(smoothing, overall)), tolerance)
 }
 
 fn overall_rate(pools: [Pool]) -> Probability {
@@ -131,25 +135,28 @@ fn overall_rate(pools: [Pool]) -> Probability {
   whole.rate()
 }
 
-// Joins neighbors until each pool has a higher rate than the one before.
-fn rising(parts: [Pool]) -> List<Pool> {
+// Joins neighbors, lowest pair first, until each pool has a higher rate than the one before, by at
+// least `min_rise`.
+fn rising(parts: [Pool], min_rise: F64 = 0.0) -> List<Pool> {
   proved require is_in_order(parts)
 
-  claim is_rising(result) and result.is_empty() == parts.is_empty()
+  claim is_rising(result, min_rise) and result.is_empty() == parts.is_empty()
   claim parts.is_empty() or result[0].from == parts[0].from
-  claim if is_rising(parts) { identical(result, parts) }
+  claim if is_rising(parts, min_rise) { identical(result, parts) }
 
   var pools = List<Pool>()
   for at, part in parts {
-    invariant pools.is_empty() == (at == 0) and is_rising(pools)
+    invariant pools.is_empty() == (at == 0) and is_rising(pools, min_rise)
     invariant at == 0 or pools[0].from == parts[0].from
 
     var pool = part
-    while pools.last() is some(last) and last.rate() >= pool.rate() {
+    while pools.last() is some(last) and not rises(last.rate(), pool.rate(), min_rise) {
       decreases pools.size
-      invariant is_rising(pools) and pool.from <= part.from
+      invariant is_rising(pools, min_rise) and pool.from <= part.from
       invariant every earlier in pools { earlier.from < pool.from }
-      invariant if is_rising(parts) { identical(pools, parts[..at]) and identical(pool, part) }
+      invariant if is_rising(parts, min_rise) {
+        identical(pools, parts[..at]) and identical(pool, part)
+      }
 
       pool = last.joined(pool)
       _ = pools.pop()
@@ -161,15 +168,19 @@ fn rising(parts: [Pool]) -> List<Pool> {
   pools
 }
 
+fn rises(low: Probability, high: Probability, min_rise: F64) -> Bool {
+  low < high and high - low >= min_rise
+}
+
 spec fn is_in_order(pools: [Pool]) -> Bool {
   every j in 0..pools.size {
     every i in 0..j { pools[i].from < pools[j].from }
   }
 }
 
-spec fn is_rising(pools: [Pool]) -> Bool {
+spec fn is_rising(pools: [Pool], min_rise: F64) -> Bool {
   every j in 0..pools.size {
-    every i in 0..j {
+    (j == 0 or pools[j].rate() - pools[j - 1].rate() >= min_rise) and every i in 0..j {
       pools[i].from < pools[j].from and pools[i].rate() < pools[j].rate()
     }
   }

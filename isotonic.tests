@@ -111,6 +111,29 @@ test "steps that smoothing brings to the same probability are one step" {
   expect_steps(curve, [(1.0, 0.25), (3.0, 0.875)])
 }
 
+// The first two steps differ in weight, so that smoothing moves them apart.
+test "rates that differ by under a millionth are one step, and by more are two" {
+  for (gap, step_count) in [(0.99e-6, 2), (1.01e-6, 3)] {
+    low = tied(1.0, 0, 100) + tied(2.0, 0, 1) + [sample(2.0, :positive, gap)]
+    expect fitted(low + tied(3.0, 100, 0), smoothing: 1).steps.size == step_count
+    expect fitted(low + tied(3.0, 100, 0)).steps.size == 3
+  }
+}
+
+test "close rates are joined lowest pair first" {
+  // The second is close to both its neighbors, but the third isn't close to the first two together.
+  low = tied(1.0, 0, 100) + tied(2.0, 0, 10) + tied(3.0, 0, 1)
+  faint = [sample(2.0, :positive, 7e-6), sample(3.0, :positive, 1.2e-6)]
+  curve = fitted(low + faint + tied(4.0, 100, 0), smoothing: 1)
+  expect curve.steps.map(step => step.from) == [1.0, 3.0, 4.0]
+}
+
+test "probabilities that smoothing brings within a millionth are one step" {
+  samples = tied(1.0, 0, 1) + tied(2.0, 1, 0)  // They end up 1 / (smoothing + 1) apart.
+  expect fitted(samples, smoothing: 999_000).steps.size == 2
+  expect_steps(fitted(samples, smoothing: 1_001_000), [(1.0, 0.5)])
+}
+
 test "the largest smoothing gives every score the overall rate" {
   curve = fitted(tied(1.0, 0, 3) + tied(2.0, 1, 0), smoothing: Int.max_value())
   for score in [1.0, 2.0] { expect curve.probability(score).is_near(0.25, 1e-12) }
