@@ -190,3 +190,35 @@ test "steps that rise once they're smoothed all stay" {
   for k in 0..=10 { log_orders(F64(k), k, 10 - k) }
   expect_steps(retrained(hour(48)).curve, List.filled_by(11, k => (F64(k), F64(k + 5) / 20.0)))
 }
+
+test "orders that have faded to nothing don't move the map, but are counted" {
+  log_orders(0.1, 0, 500, at: hour(2400))
+  log_orders(0.5, 30, 70, at: hour(2400))
+  expected = [(0.1, 1.0 / 1020.0), (0.5, 61.0 / 220.0)]
+  expect_steps(retrained(hour(2448)).curve, expected)
+
+  for n, score in [0.66, 0.70, 0.74, 0.78, 0.82, 0.86, 0.90] { log_orders(score, 4 + n, 6 - n) }
+  fit = retrained(hour(2448))
+  expect_steps(fit.curve, expected)
+  expect fit.counts == Counts { labeled_positive: 30 + 49, presumed_negative: 570 + 21 }
+}
+
+test "a late chargeback at the top raises the step that it joins" {
+  log_orders(0.1, 0, 500)
+  log_orders(0.5, 30, 70)
+  predict("top", 0.9)
+  var maps = Calibrator.new(Policy { ..policy, smoothing: 10 })
+  _ = maps.retrain(hour(48))
+  for score in [0.5, 0.9] { expect is_about(maps.probability(score), 6110.0 / 22237.0) }
+
+  label_positive("top")
+  _ = maps.retrain(hour(48))
+  for score in [0.5, 0.9] { expect is_about(maps.probability(score), 18941.0 / 66711.0) }
+}
+
+test "steps that are equal once they're smoothed are smoothed as one" {
+  log_orders(0.1, 0, 8)
+  log_orders(0.5, 3, 7)
+  log_orders(0.9, 1, 1)
+  expect_steps(retrained(hour(48)).curve, [(0.1, 1.0 / 9.0), (0.5, 3.0 / 11.0)])
+}
