@@ -193,8 +193,31 @@ test "faded samples don't move the scores that have current ones" (
   smoothing: Added,
 ) {
   current = samples_of(batches, each(1.0, 0.97))
+  offset = each(0.0, 0.5)  // With an offset, they all have scores of their own.
   faded = samples_of(old_batches, each(1e-15, 1e-30, 1e-300))
-    .filter(one => current.any(other => other.score == one.score))
+    .map(one => sample(one.score + offset, one.outcome, one.weight))
   without = fit(current, smoothing) else return
   expect_same_answers(without, fitted(faded + current, smoothing), current)
+}
+
+fn worth_of(samples: [Sample]) -> F64 { samples.sum(one => one.weight) }
+
+fn positive_worth_of(samples: [Sample]) -> F64 {
+  worth_of(samples.filter(one => one.outcome is :positive))
+}
+
+test "every step has the formula's probability for the samples that it covers" (
+  batches: Batches,
+  others: Samples,
+  smoothing: Added,
+) {
+  samples = samples_of(batches, 1.0) + others
+  curve = fit(samples, smoothing) else return
+  added = F64(smoothing)
+  overall = positive_worth_of(samples) / worth_of(samples)
+  for step in curve.steps {
+    own = samples.filter(one => curve.probability(one.score) == step.probability)
+    expected = (positive_worth_of(own) + added * overall) / (worth_of(own) + added)
+    expect step.probability.is_near(expected, 1e-12)
+  }
 }

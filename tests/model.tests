@@ -1,8 +1,8 @@
 // Compares the package with a plain model of the spec, over generated steps.
 
 import calibrator {
-  Calibrator, Counts, Curve, Delivery, Estimate, Evidence, Label, LabelSource, ModelFit, Outcome,
-  Policy, Prediction, SegmentFit, Tally,
+  Calibrator, Counts, Delivery, Estimate, Evidence, Label, LabelSource, ModelFit, Outcome, Policy,
+  Prediction, SegmentFit, Tally,
 }
 import sim
 import tasks
@@ -120,52 +120,42 @@ fn best_fit_at(counted: [Counted], score: F64) -> F64 {
   largest
 }
 
-// A step of the best fit, with what it's worth once the added examples are in.
-data Padded { from: F64, positive: F64, total: F64 }
+// The examples of one step, and what they're worth.
+data Run { scores: List<F64>, positive: F64, total: F64 }
 
-fn padded_steps(best: Curve, counted: [Counted], smoothing: Int) -> List<Padded> {
-  var newest = 0.0, positive = 0.0, total = 0.0
-  for one in counted {
-    newest = max(newest, one.weight)
-    total += one.weight
-    if one.is_positive { positive += one.weight }
+// Joins the lowest pair that doesn't rise by a millionth, and starts again, until there's none.
+fn join_until_rising(edit runs: List<Run>, value_of: fn(Run) -> F64) {
+  loop {
+    rises = List.filled_by(runs.size - 1, at => value_of(runs[at + 1]) - value_of(runs[at]))
+    at = rises.find_where(rise => rise < 0.000001) else return
+    higher = runs.remove(at + 1)
+    runs[at].scores += higher.scores
+    runs[at].positive += higher.positive
+    runs[at].total += higher.total
   }
-
-  best.steps.map(step => {
-    var padded = Padded {
-      from: step.from,
-      positive: F64(smoothing) * positive / total,
-      total: F64(smoothing),
-    }
-
-    for one in counted.filter(one => best.probability(one.score) == step.probability) {
-      padded.total += one.weight / newest
-      if one.is_positive { padded.positive += one.weight / newest }
-    }
-
-    padded
-  })
 }
 
-// The max-min formula again. If the steps already rise, it gives each its own rate.
-fn smoothed_at(steps: [Padded], at: Size) -> F64 {
-  var largest = 0.0
-  for start in 0..=at {
-    var smallest = 1.0
-    for end in at..steps.size {
-      var positive = 0.0, total = 0.0
-      for step in steps[start..end + 1] {
-        positive += step.positive
-        total += step.total
-      }
+// Returns the scores of each step of the smoothed map, and its probability.
+fn smoothed_steps(counted: [Counted], smoothing: Int) -> List<(List<F64>, F64)> {
+  var newest = 0.0
+  for one in counted { newest = max(newest, one.weight) }
 
-      smallest = min(smallest, positive / total)
-    }
+  // Each of these is a step of the best fit.
+  by_score = counted.sorted_by(one => one.score)
+  var runs = by_score.chunks_by(one => best_fit_at(counted, one.score).bits()).map(step => Run {
+    scores: step.map(one => one.score),
+    positive: step.sum(one => if one.is_positive { one.weight / newest } else { 0.0 }),
+    total: step.sum(one => one.weight / newest),
+  })
 
-    largest = max(largest, smallest)
-  }
+  overall = runs.sum(run => run.positive) / runs.sum(run => run.total)
+  join_until_rising(edit runs, run => run.positive / run.total)
+  join_until_rising(edit runs, run => formula(run, smoothing, overall))
+  runs.map(run => (run.scores, formula(run, smoothing, overall)))
+}
 
-  largest
+fn formula(run: Run, smoothing: Int, overall: F64) -> F64 {
+  (run.positive + F64(smoothing) * overall) / (run.total + F64(smoothing))
 }
 
 // Compares a fresh calibrator that smooths with `plain`, which doesn't, and has just retrained.
@@ -182,12 +172,15 @@ fn expect_smoothing(plain: Calibrator, world: World, smoothing: Added, now: Mome
       best_part = part_of(best, segment)
       expect part.counts == best_part.counts and part.evidence == best_part.evidence
       expect (part.curve is none) == (best_part.curve is none)
-      best_curve = best_part.curve else continue
-      steps = padded_steps(best_curve, world.counted(model, segment, maps.policy, now).0, smoothing)
-      for at, step in steps {
-        estimate = maps.lookup(step.from, model, segment) else panic("no map")
-        expect estimate.probability.is_near(smoothed_at(steps, at), 1e-9)
-        expect part.curve?.probability(step.from) == estimate.probability
+      curve = part.curve else continue
+      steps = smoothed_steps(world.counted(model, segment, maps.policy, now).0, smoothing)
+      expect curve.steps.size == steps.size
+      for (scores, expected) in steps {
+        for score in scores {
+          estimate = maps.lookup(score, model, segment) else panic("no map")
+          expect estimate.probability.is_near(expected, 1e-9)
+          expect curve.probability(score) == estimate.probability
+        }
       }
     }
   }
@@ -316,4 +309,28 @@ test "it agrees with a plain model" (
   }
 
   expect_agreement(edit maps, world, smoothing)
+}
+
+// Each batch's score is its rate, so the best fit has many steps, and smoothing has many to join.
+data Batch { positives: Ticks, negatives: Ticks, half_lives_old: Ticks }
+
+test "it joins the same steps as the plain model" (batches: [Batch; 6], smoothing: Added)
+    with calibrator {
+  policy = Policy { grace_period: 0s, half_life: 1h, early_labels: :hold }
+  var plain = Calibrator.new(policy), world = World {}
+  now = Clock.now()
+  for batch in batches {
+    size = batch.positives + batch.negatives
+    for n in 0..size {
+      id = "{world.predictions.size}"
+      score = F64(batch.positives) / F64(size)
+      world.predictions.push(Prediction { id, score, at: now - 1h * batch.half_lives_old })
+      if n < batch.positives { world.arrivals.push((now, Label { id, outcome: :positive })) }
+    }
+  }
+
+  calibrator.record(world.predictions)
+  for label in world.labels_by(now) { LabelSource.send(label.id, label.outcome, :late(0s)) }
+  _ = plain.retrain(now)
+  expect_smoothing(plain, world, smoothing, now)
 }
