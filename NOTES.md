@@ -1,7 +1,7 @@
 # Notes
 
 ## Open questions about the spec
-- **Is pooling the right answer where smoothing would make a map fall?** The formula for smoothing pulls a thin step further than a heavy one, so it can pull a step past its neighbor. One positive at the top, above 30 positives in 100, with an overall rate of 5% and a smoothing of 20, would give 10% above 26%. That's common in real maps, and it breaks rule 1, so rule 1 wins. Such neighbors become one step, which holds the examples of each, and the added examples of each. Every other step gets just what the formula says.
+None.
 
 ## Rules that must always hold
 1. For any one model and segment, a higher score never gets a lower probability.
@@ -9,13 +9,14 @@
 3. An unlabeled prediction never counts as a negative until its grace period, which runs from its own time, has fully passed at the time of the refit.
 4. A label that arrives late replaces that negative, for every model that scored its id.
 5. A label that's delivered twice counts once.
-6. Each map comes from its own examples alone, each of which loses half its weight in a half-life. It's their best rising fit, with each step then pulled toward that map's overall rate, as if it held `smoothing` more examples at that rate. A model's examples come from all its predictions, and a segment's from that model's predictions in that segment.
+6. Each map comes from its own examples alone, each of which loses half its weight in a half-life. It's their best rising fit, with each step then pulled toward that map's overall rate, as if it held `smoothing` more examples at that rate. Neighbors that count as equal, or would fall, become one step, which holds those added examples only once. A model's examples come from all its predictions, and a segment's from that model's predictions in that segment.
 7. No logged prediction or delivered label is lost, even if a call fails or the service restarts.
 8. One model's predictions never change another model's probabilities.
 9. No probability comes from a map with less than the minimum of evidence, in its positives or in its negatives.
 10. One refit replaces all the maps together, and a failure keeps them all.
 11. With a smoothing of 0, every map is exactly the best rising fit.
 12. Smoothing never changes the counts, the evidence, or which models and segments have a map.
+13. Examples that have faded to nothing never move the smoothed probability of a score that has current examples.
 
 ## Other rules that a user would notice
 - A missing or empty name means the unnamed model, or no segment. Names are compared, and listed, by their UTF-8 bytes, so the unnamed model comes first.

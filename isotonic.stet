@@ -74,13 +74,19 @@ fn Pool.rate(self) -> Probability {
   @positive / total
 }
 
-// Adds that many samples of weight 1, at this rate.
-fn Pool.padded(self, smoothing: Smoothing, rate: Probability) -> Pool {
-  Pool {
+// What smoothing adds to each step: that many samples of weight 1, at this rate.
+data Padding { count: Smoothing, rate: Probability }
+
+// The padding is never kept in a pool, so a pool that's made of several still gets it only once.
+fn Pool.probability(self, padding: Padding?) -> Probability {
+  Padding { count, rate } = padding else return @rate()
+  padded = Pool {
     from: @from,
-    positive: @positive + F64(smoothing) * rate,
-    negative: @negative + F64(smoothing) * (1.0 - rate),
+    positive: @positive + F64(count) * rate,
+    negative: @negative + F64(count) * (1.0 - rate),
   }
+
+  padded.rate()
 }
 
 // Finds the curve with the least weighted squared error, by pooling adjacent violators, and then
@@ -99,6 +105,14 @@ pub fn fit(take samples: List<Sample>, smoothing: Smoothing = 0) -> Curve? {
     }
   }
 
+  // Nothing is pooled again unless the smoothed steps would fail to rise.
+  claim if smoothing > 0 and result is some(curve) {
+    best = rising(pools_by_score(old samples))
+    distinct = rising(best, tolerance)
+    padding = Padding { count: smoothing, rate: overall_rate(best) }
+    if is_rising(distinct, tolerance, padding) { identical(curve, curve_of(distinct, padding)) }
+  }
+
   // Smoothing leaves no two steps whose probabilities count as equal.
   claim if smoothing > 0 and result is some(curve) {
     every i in 1..curve.steps.size {
@@ -108,23 +122,19 @@ pub fn fit(take samples: List<Sample>, smoothing: Smoothing = 0) -> Curve? {
 
   if samples.is_empty() { return none }
   best = rising(pools_by_score(samples))
-  pools = if smoothing == 0 { best } else { smoothed(best, smoothing, overall_rate(best)) }
-  Curve { steps: pools.map(pool => Step { from: pool.from, probability: pool.rate() }) }
+  if smoothing == 0 { return curve_of(best, none) }
+
+  // A light pool is pulled further than a heavy one, and may pass it, so they're pooled again.
+  padding = Padding { count: smoothing, rate: overall_rate(best) }
+  curve_of(rising(rising(best, tolerance), tolerance, padding), padding)
 }
 
-// Pulls each pool toward the overall rate. A light pool moves further than a heavy one, and may
-// pass it, so they're pooled again to keep the curve from falling.
-fn smoothed(pools: [Pool], smoothing: Smoothing, overall: Probability) -> List<Pool> {
-  proved require not pools.is_empty() and is_in_order(pools)
+fn curve_of(pools: [Pool], padding: Padding?) -> Curve {
+  proved require not pools.is_empty() and is_rising(pools, 0.0, padding)
 
-  spec padded = rising(pools, tolerance).map(pool => pool.padded(smoothing, overall))
-
-  claim is_rising(result, tolerance) and not result.is_empty() and result[0].from == pools[0].from
-
-  // Nothing is pooled again unless the padded pools would fail to rise.
-  claim if is_rising(padded, tolerance) { identical(result, padded) }
-
-  rising(rising(pools, tolerance).map(pool => pool.padded(smoothing, overall)), tolerance)
+  Curve {
+    steps: pools.map(pool => Step { from: pool.from, probability: pool.probability(padding) }),
+  }
 }
 
 fn overall_rate(pools: [Pool]) -> Probability {
@@ -135,26 +145,27 @@ fn overall_rate(pools: [Pool]) -> Probability {
   whole.rate()
 }
 
-// Joins neighbors, lowest pair first, until each pool has a higher rate than the one before, by at
-// least `min_rise`.
-fn rising(parts: [Pool], min_rise: F64 = 0.0) -> List<Pool> {
+// Joins neighbors, lowest pair first, until each pool has a higher probability than the one before,
+// by at least `min_rise`.
+fn rising(parts: [Pool], min_rise: F64 = 0.0, padding: Padding? = none) -> List<Pool> {
   proved require is_in_order(parts)
 
-  claim is_rising(result, min_rise) and result.is_empty() == parts.is_empty()
+  claim is_rising(result, min_rise, padding) and result.is_empty() == parts.is_empty()
   claim parts.is_empty() or result[0].from == parts[0].from
-  claim if is_rising(parts, min_rise) { identical(result, parts) }
+  claim if is_rising(parts, min_rise, padding) { identical(result, parts) }
 
   var pools = List<Pool>()
   for at, part in parts {
-    invariant pools.is_empty() == (at == 0) and is_rising(pools, min_rise)
+    invariant pools.is_empty() == (at == 0) and is_rising(pools, min_rise, padding)
     invariant at == 0 or pools[0].from == parts[0].from
 
     var pool = part
-    while pools.last() is some(last) and not rises(last.rate(), pool.rate(), min_rise) {
+    while pools.last() is some(last)
+        and not rises(last.probability(padding), pool.probability(padding), min_rise) {
       decreases pools.size
-      invariant is_rising(pools, min_rise) and pool.from <= part.from
+      invariant is_rising(pools, min_rise, padding) and pool.from <= part.from
       invariant every earlier in pools { earlier.from < pool.from }
-      invariant if is_rising(parts, min_rise) {
+      invariant if is_rising(parts, min_rise, padding) {
         identical(pools, parts[..at]) and identical(pool, part)
       }
 
@@ -178,10 +189,11 @@ spec fn is_in_order(pools: [Pool]) -> Bool {
   }
 }
 
-spec fn is_rising(pools: [Pool], min_rise: F64) -> Bool {
+spec fn is_rising(pools: [Pool], min_rise: F64, padding: Padding?) -> Bool {
   every j in 0..pools.size {
-    (j == 0 or pools[j].rate() - pools[j - 1].rate() >= min_rise) and every i in 0..j {
-      pools[i].from < pools[j].from and pools[i].rate() < pools[j].rate()
+    high = pools[j].probability(padding)
+    (j == 0 or high - pools[j - 1].probability(padding) >= min_rise) and every i in 0..j {
+      pools[i].from < pools[j].from and pools[i].probability(padding) < high
     }
   }
 }

@@ -96,19 +96,26 @@ test "smoothing pulls a light step further than a heavy one" {
 test "a top step that's pulled below its neighbor joins it, and no other step is affected" {
   // The overall rate is 5%. By themselves, the last two would give 31 / 120 and then 2 / 21.
   curve = fitted(tied(1.0, 0, 519) + tied(2.0, 30, 70) + tied(3.0, 1, 0), smoothing: 20)
-  expect_steps(curve, [(1.0, 1.0 / 539.0), (2.0, 33.0 / 141.0)])
+  expect_steps(curve, [(1.0, 1.0 / 539.0), (2.0, 32.0 / 121.0)])
 }
 
-test "a bottom step that's pulled above several neighbors joins them all" {
+test "a bottom step that's pulled above two neighbors joins the first, and may then be low enough" {
   // The overall rate is 50%. By themselves, the first three would give 5 / 11, 7 / 110 and 8 / 110.
   low = tied(1.0, 0, 1) + tied(2.0, 2, 98) + tied(3.0, 3, 97)
   curve = fitted(low + tied(4.0, 191, 0), smoothing: 10)
-  expect_steps(curve, [(1.0, 20.0 / 231.0), (4.0, 196.0 / 201.0)])
+  expect_steps(curve, [(1.0, 7.0 / 111.0), (3.0, 8.0 / 110.0), (4.0, 196.0 / 201.0)])
+}
+
+test "a joined step that's still too high joins its next neighbor too" {
+  // The overall rate is 50%. The first two give 6 / 21 together, and the third 25 / 110.
+  low = tied(1.0, 0, 1) + tied(2.0, 1, 9) + tied(3.0, 20, 80)
+  curve = fitted(low + tied(4.0, 69, 0), smoothing: 10)
+  expect_steps(curve, [(1.0, 26.0 / 121.0), (4.0, 74.0 / 79.0)])
 }
 
 test "steps that smoothing brings to the same probability are one step" {
   curve = fitted(tied(1.0, 0, 2) + tied(2.0, 1, 5) + tied(3.0, 6, 0), smoothing: 2)
-  expect_steps(curve, [(1.0, 0.25), (3.0, 0.875)])
+  expect_steps(curve, [(1.0, 0.2), (3.0, 0.875)])  // By themselves, the first two give 0.25.
 }
 
 // The first two steps differ in weight, so that smoothing moves them apart.

@@ -123,16 +123,16 @@ test "one order at the top never looks safer than the orders below it" {
   for n in 0..30 { label_positive("{n}") }
   label_positive("top")
   var maps = Calibrator.new(Policy { ..policy, smoothing: 20 })
-  expect_steps(maps.retrain(hour(48)).curve, [(0.1, 1.0 / 539.0), (0.8, 33.0 / 141.0)])
+  expect_steps(maps.retrain(hour(48)).curve, [(0.1, 1.0 / 539.0), (0.8, 32.0 / 121.0)])
   expect maps.probability(0.9) == maps.probability(0.8)
 }
 
-test "a step that rests on one ancient example is worth its added examples alone" {
+test "a step that rests on one ancient example adds nothing to the step that it joins" {
   predict("ancient", 0.1)
   for (id, score) in [("a", 0.5), ("b", 0.5), ("c", 0.9)] { predict(id, score, at: hour(20_000)) }
   for id in ["b", "c"] { label_positive(id) }
   var maps = Calibrator.new(Policy { ..policy, smoothing: 3 })
-  expect_steps(maps.retrain(hour(20_048)).curve, [(0.1, 5.0 / 8.0), (0.9, 3.0 / 4.0)])
+  expect_steps(maps.retrain(hour(20_048)).curve, [(0.1, 3.0 / 5.0), (0.9, 3.0 / 4.0)])
 }
 
 test "20,000 orders whose risk runs from 0.2% to 30% give ends that a team can use" {
