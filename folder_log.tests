@@ -1,3 +1,4 @@
+import cores
 import grants { fake_folder }
 import sim
 import system { Disk, FakeDisk, Fs }
@@ -213,6 +214,42 @@ test "no call waits for more than two turns of each other caller" (callers: Call
     }),
     () => hold_lock(1ms * held),
   )
+}
+
+locked port Finished = Counter { add_one, total }
+
+type Counter { count: Int = 0 }
+
+fn Counter.add_one(edit self) { @count += 1 }
+fn Counter.total(self) -> Int { @count }
+
+type Few = Int where 1 <= it <= 3
+
+// Makes one call after another, and checks how many others get through during each.
+fn call_in_turn(others: Int) {
+  for n in 0..12 {
+    earlier = Finished.total()
+    if n % 4 == 3 { expect PredictionLog.read(0) is :page(_) } else { add("{n}") }
+    expect Finished.total() - earlier <= 3 * others
+    Finished.add_one()
+  }
+}
+
+test "no call is passed over, whichever core it's on" (core_count: Few, task_count: Few)
+    with Finished = Counter {} {
+  cores.each(core_count, _ => {
+    tasks.each_index(task_count, _ => call_in_turn(core_count * task_count - 1))
+  })
+}
+
+// A FolderLog of its own stands for another process.
+test "no call is passed over, whichever process it's in" (process_count: Few, task_count: Few)
+    with Finished = Counter {} {
+  tasks.each_index(process_count, _ => {
+    with PredictionLog = FolderLog.new(fake_folder()) {
+      tasks.each_index(task_count, _ => call_in_turn(process_count * task_count - 1))
+    }
+  })
 }
 
 // Remembers which entries were confirmed, through a crash.
