@@ -17,6 +17,7 @@ None.
 11. With a smoothing of 0, every map is exactly the best rising fit.
 12. Smoothing never changes the counts, the evidence, or which models and segments have a map.
 13. Examples that have faded to nothing never move the smoothed probability of a score that has current examples.
+14. A call that shares a busy log isn't left waiting while later calls keep getting through.
 
 ## Other rules that a user would notice
 - A missing or empty name means the unnamed model, or no segment. Names are compared, and listed, by their UTF-8 bytes, so the unnamed model comes first.
@@ -40,7 +41,9 @@ None.
 - A label serves every model's prediction of its id, even one that's logged later. It's unmatched only while no model has that id.
 - FolderLog ignores a last line that has no newline, since a crash can leave one, and the next writer removes it. Any other bad line makes every read fail with its byte offset, until someone mends or deletes that line. Writers carry on after it.
 - FolderLog syncs the log's last line before it gives that to a reader, so a refit can fail while the disk can't be written.
-- Calls that share a FolderLog take turns. Separate FolderLogs, as in other processes, try for the file's lock every 2 ms, in no order.
+- Calls that share a log's folder take turns, on any core and in any process. They wait in two groups, and within a group their order is open. Another process can take up to 2 ms to notice its turn.
+- A waiter whose core is busy, or whose process is suspended, holds up the calls behind it, as the one that has the lock does.
+- A FolderLog that can't use the two files for taking turns, or an older version, still shares the log safely. But it has no place in a group, so it can be passed over, or pass others.
 - A `record` that fails may still have logged its batch, whole.
 - FolderLog refuses one batch of 1 GiB or more, since it couldn't read that back.
 - A call to the log or the label source fails after 30 seconds. HttpLabels also has the web client's limits, so a page can be at most 16 MiB. `grants.allow` refuses a cursor of over 1,985 bytes once it's escaped, or one with a NUL, and every pull then fails.

@@ -18,7 +18,7 @@ import io
 import json
 import tasks
 import ./calibrator { Entry, LogPage, PredictionLog }
-import ./turns { Turns }
+import ./turns { Turns, try_lock }
 
 const file_name = "predictions.log"
 const page_bytes = 1 << 20  // A page is about this large, or one line if that's larger.
@@ -33,15 +33,15 @@ pub fn FolderLog.new(take folder: grants.Writable) -> FolderLog uses tasks {
 
 pub FolderLog is PredictionLog {
   fn append(self, entry: Entry) -> PredictionLog.append uses files, tasks {
-    claim if result is :saved { append_line returned _ }
-    claim before append_line(_, _, line, _) { line == line_of(entry).bytes }
-    claim never uses files except [FolderLog.with_file, append_line]
+    claim if result is :saved { append_line returned some(_) }
+    claim before append_line(_, _, line) { line == line_of(entry).bytes }
+    claim never uses files except [FolderLog.in_turn, append_line]
 
     line = line_of(entry)
 
     // It couldn't be read back, and would block every entry after it.
     if line.size > json.max_size { return :failed("the batch is over {json.max_size} bytes") }
-    @with_file(file => append_line(@folder, file, line.bytes, @turns)) catch e {
+    _ = @in_turn(file => append_line(@folder, file, line.bytes)) catch e {
       return if e.reason is :canceled { :canceled } else { :failed(e.unquoted()) }
     }
 
@@ -49,9 +49,9 @@ pub FolderLog is PredictionLog {
   }
 
   fn read(self, from: Size) -> PredictionLog.read uses files, tasks {
-    claim never uses files except [FolderLog.with_file, read_lines]
+    claim never uses files except [FolderLog.in_turn, read_lines]
 
-    (bytes, file_size) = @with_file(file => read_lines(file, from, @turns)) catch e {
+    (bytes, file_size) = @in_turn(file => read_lines(file, from)) catch e {
       return if e.reason is :canceled { :canceled } else { :failed(e.unquoted()) }
     }
 
@@ -63,19 +63,17 @@ pub FolderLog is PredictionLog {
   }
 }
 
-// Closing the file frees its lock, so whoever is waiting for that goes next.
-fn FolderLog.with_file<T: Owned>(self, work: fn(grants.File) -> T fails io.Error) -> T
+// `attempt` returns none if the file's lock is busy, and the port's time limit ends the retries.
+// The file is opened for each one, since closing it frees the lock.
+fn FolderLog.in_turn<T: Owned>(self, attempt: fn(grants.File) -> T? fails io.Error) -> T
     fails io.Error {
-  answer = @folder.with_open(file_name, durable: false, file => work(file)) catch e {
-    @turns.pass_on()
-    fail e
-  }
-
-  @turns.pass_on()
-  answer
+  @turns.wait_for(@folder, () => @folder.with_open(file_name, durable: false, attempt))
+    else fail io.Error { path: file_name, reason: :canceled }
 }
 
 fn line_of(entry: Entry) -> Text {
+  claim not result.is_empty()
+
   body = json.encode(entry)
   "{checksum(body.bytes)} {body}\n"
 }
@@ -119,17 +117,18 @@ fn page_of(bytes: [u8], from: Size, file_size: Size) -> LogPage fails Damage {
   LogPage { entries, next: from + used, has_more: from + used < file_size }
 }
 
-// Returns a page of lines, and the file's size.
-fn read_lines(file: grants.File, from: Size, turns: Turns) -> (List<u8>, Size) fails io.Error {
-  claim if succeeds { from + result.0.size <= result.1 }
-  claim if succeeds and from < result.1 { result.0.size > 0 }
+// Returns a page of lines, and the file's size, or none if the lock is busy.
+fn read_lines(file: grants.File, from: Size) -> (List<u8>, Size)? fails io.Error {
+  claim if succeeds and result is some((bytes, size)) {
+    from + bytes.size <= size and (from == size or bytes.size > 0)
+  }
 
   // It only writes under the lock, syncs what it wrote, and cuts nothing off.
   claim before grants.File.write_at(_, _, _) { is_locked() }
   claim if succeeds { has_synced_every_write() }
   claim never uses grants.File.resize
 
-  wait_for_lock(file, turns)
+  if not try_lock(file, :exclusive) { return none }
   size = size_of(file)
   if from > size { fail file.error(:changed) }
   end = end_of_line(file, min(from + page_bytes, size), size)
@@ -153,16 +152,18 @@ spec fn has_synced_every_write() -> Bool {
   after grants.File.write_at(_, _, _) returned _ { grants.File.sync returned _ }
 }
 
-fn append_line(folder: grants.Writable, file: grants.File, line: [u8], turns: Turns)
-    fails io.Error {
+// Returns where the line begins, or none if the lock is busy.
+fn append_line(folder: grants.Writable, file: grants.File, line: [u8]) -> Size? fails io.Error {
   require not line.is_empty()
 
   // It only writes under the lock, and succeeds only once all that it wrote is synced.
   claim before grants.File.write_at(_, _, _) { is_locked() }
   claim before grants.File.resize(_, _) { is_locked() }
-  claim if succeeds { grants.File.write_at returned _ and has_synced_every_write() }
+  claim if succeeds and result is not none {
+    grants.File.write_at returned _ and has_synced_every_write()
+  }
 
-  wait_for_lock(file, turns)
+  if not try_lock(file, :exclusive) { return none }
   size = size_of(file)
   end = start_of_line(file, size)
   if end < size {
@@ -184,23 +185,12 @@ fn append_line(folder: grants.Writable, file: grants.File, line: [u8], turns: Tu
 
   write_newline(file, end + line.size)
   file.sync()
+  end
 }
 
 // Writes the last byte of the line that ends at `end`, if there is one.
 fn write_newline(file: grants.File, end: Int) fails io.Error {
   if end > 0 { file.write_at(end - 1, "\n") }
-}
-
-// The lock lasts until the file is closed. The port's time limit ends the wait.
-fn wait_for_lock(file: grants.File, turns: Turns) fails io.Error {
-  loop {
-    file.lock(:exclusive) catch io.Error { reason: :busy, .. } {
-      if not turns.wait() { fail file.error(:canceled) }
-      continue
-    }
-
-    return
-  }
 }
 
 // Returns the position after the last newline that's before `at`, or 0 if there's none.

@@ -171,7 +171,10 @@ test "a task that writes in a loop doesn't shut out another" {
 test "a burst of writers doesn't crowd out the one that has the lock" {
   ids = List.filled_by(100, n => "{n}")
   _ = tasks.all(() => tasks.map(ids, id => add(id)), () => hold_lock(100ms))
-  expect Disk.lock.calls.size <= 3 * ids.size + 50  // One of them tries every 2 ms.
+
+  // Each call tries the log's lock up to three times, and its group's files' four times. One of
+  // them also tries every 2 ms, after a few quicker tries.
+  expect Disk.lock.calls.size <= (3 + 4) * ids.size + 50
   expect read_all().size == ids.size
 }
 
@@ -250,6 +253,56 @@ test "no call is passed over, whichever process it's in" (process_count: Few, ta
       tasks.each_index(task_count, _ => call_in_turn(process_count * task_count - 1))
     }
   })
+}
+
+test "writers on several cores all get through, in any order of events" {
+  simulate(only: [], () => cores.each(2, core => tasks.each_index(2, task => add("{core}-{task}"))))
+  entries = read_all()
+  expect entries.size == 4 and ["0-0", "0-1", "1-0", "1-1"].all(id => entries.has(entry(id)))
+}
+
+test "waiters that are stopped don't keep their places" {
+  sim.allow_panics(1)
+  _ = tasks.all(
+    () => tasks.isolated(() => tasks.each_index(3, n => {
+      _ = tasks.sleep(10ms * (n + 1))
+      if n == 2 { panic("both groups have a waiter now") }
+      add("stopped")
+    })) catch tasks.StopReport(_) {},
+    () => hold_lock(100ms),
+  )
+
+  started = Clock.now()
+  add("last")
+  expect Clock.now() - started < 50ms
+  expect read_all() == [entry("last")]
+}
+
+test "a caller that's lent only the log's own file can share it with others" {
+  ids: List<Text> = ["a", "b", "c"]
+  _ = tasks.all(
+    () => {
+      with PredictionLog = FolderLog.new(fake_folder().restrict_to([file_name])) {
+        _ = tasks.map(ids, id => add(id))
+        expect ids.all(id => read_all().has(entry(id)))
+      }
+    },
+    () => add("other"),
+  )
+
+  expect read_all().size == 4
+}
+
+test "the log works whatever has become of a group's file" {
+  name = each("predictions.turn-0", "predictions.turn-1")
+  match each(0..3) {
+    0 => fake_folder().make_folders(name)
+    1 => fake_folder().save(name, "x")
+    else => fake_folder().save(name, "something else")
+  }
+
+  _ = tasks.map_index(3, n => add("{n}"))
+  expect read_all().size == 3
 }
 
 // Remembers which entries were confirmed, through a crash.

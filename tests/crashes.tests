@@ -18,7 +18,7 @@ table Length  | bytes: Int {
 }
 
 type Syncs = Int where 0 <= it <= 3
-type Changes = Int where 0 <= it <= 7
+type Changes = Int where 0 <= it <= 8
 type Seed = Int where 0 <= it <= 8
 
 // One append. Its syncs fail after `good_syncs`, and it's killed after some changes to the disk.
@@ -106,7 +106,7 @@ fn Machine.expect_nothing_lost(self) {
 test "the lines are as long as these tests mean them to be" {
   var machine = Machine { disk: FakeDisk.new() }
   machine.write(Writer { length: :block })
-  expect machine.disk.files.values().map(contents => contents.size) == [4096]
+  expect machine.disk.files["predictions.log"].size == 4096
 }
 
 test "a writer that's killed, and then one whose sync fails, don't spoil the next line" {
