@@ -255,6 +255,29 @@ test "no call is passed over, whichever process it's in" (process_count: Few, ta
   })
 }
 
+// If the writers add more than a page in each round, a reader that waits for each page never ends.
+test "reading a whole log waits for its writers just once, however much it and they write"
+    with Finished = Counter {} {
+  line_size = each(1, page_bytes / 2, page_bytes)
+  earlier = List.filled_by(each(1, 8), n => entry("{n}".pad_end(line_size)))
+  overwrite(earlier.map(one => line_of(one)).join(""))
+  added_size = each(1, page_bytes / 2)
+  writer_count = each(1, 3)
+  _ = tasks.all(
+    () => {
+      _ = tasks.sleep(1ms)
+      expect read_all().first_items(earlier.size) == earlier
+      expect Finished.total() <= 3 * writer_count
+    },
+    () => tasks.each_index(writer_count, _ => {
+      for _ in 0..6 {
+        add("a".repeat(added_size))
+        Finished.add_one()
+      }
+    }),
+  )
+}
+
 test "writers on several cores all get through, in any order of events" {
   simulate(only: [], () => cores.each(2, core => tasks.each_index(2, task => add("{core}-{task}"))))
   entries = read_all()
