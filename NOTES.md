@@ -40,7 +40,7 @@ None.
 - A prediction that's dated after the refit is left out of it, even if it has a label.
 - A label serves every model's prediction of its id, even one that's logged later. It's unmatched only while no model has that id.
 - FolderLog ignores a last line that has no newline, since a crash can leave one, and the next writer removes it. Any other bad line makes every read fail with its byte offset, until someone mends or deletes that line. Writers carry on after it.
-- FolderLog syncs the log's last line before it gives that to a reader, so a refit can fail while the disk can't be written.
+- FolderLog syncs the log's last line before it gives that to a reader, so a refit can fail while the disk can't be written. Only that last page waits for a turn, and it has all that was logged meanwhile, however large.
 - Calls that share a log's folder take turns, on any core and in any process. They wait in two groups, and within a group their order is open. Another process can take up to 2 ms to notice its turn.
 - A waiter whose core is busy, or whose process is suspended, holds up the calls behind it, as the one that has the lock does.
 - A FolderLog that can't use the two files for taking turns, or an older version, still shares the log safely. But it has no place in a group, so it can be passed over, or pass others.

@@ -7,6 +7,9 @@
 //
 // After a failed sync, bytes read back that no later sync will save, and their writer may have been
 // killed. So whoever relies on the last newline, writer or reader, writes it again and syncs it.
+//
+// A line that has a whole line after it is therefore saved, and never changes. So a reader only
+// needs the lock when it gets to the last line.
 
 pub module
 
@@ -21,7 +24,9 @@ import ./calibrator { Entry, LogPage, PredictionLog }
 import ./turns { Turns, try_lock }
 
 const file_name = "predictions.log"
-const page_bytes = 1 << 20  // A page is about this large, or one line if that's larger.
+
+// A page ends with the line that passes this, unless it's the last page.
+const page_bytes = 1 << 20  // Each page but the last ends with the line that takes it past this.
 const search_bytes = 4096
 
 pub type FolderLog { folder: grants.Writable, turns: Turns }
@@ -49,13 +54,13 @@ pub FolderLog is PredictionLog {
   }
 
   fn read(self, from: Size) -> PredictionLog.read uses files, tasks {
-    claim never uses files except [FolderLog.in_turn, read_lines]
+    claim never uses files except [FolderLog.open, FolderLog.in_turn, inner_page, last_page]
 
-    (bytes, file_size) = @in_turn(file => read_lines(file, from)) catch e {
+    Lines { bytes, known_end } = @read_lines(from) catch e {
       return if e.reason is :canceled { :canceled } else { :failed(e.unquoted()) }
     }
 
-    page = page_of(bytes, from, file_size) catch e {
+    page = page_of(bytes, from, known_end) catch e {
       return :failed("{file_name} is damaged at byte {e.at}")
     }
 
@@ -67,8 +72,12 @@ pub FolderLog is PredictionLog {
 // The file is opened for each one, since closing it frees the lock.
 fn FolderLog.in_turn<T: Owned>(self, attempt: fn(grants.File) -> T? fails io.Error) -> T
     fails io.Error {
-  @turns.wait_for(@folder, () => @folder.with_open(file_name, durable: false, attempt))
+  @turns.wait_for(@folder, () => @open(attempt))
     else fail io.Error { path: file_name, reason: :canceled }
+}
+
+fn FolderLog.open<T: Owned>(self, work: fn(grants.File) -> T fails io.Error) -> T fails io.Error {
+  @folder.with_open(file_name, durable: false, work)
 }
 
 fn line_of(entry: Entry) -> Text {
@@ -89,11 +98,11 @@ fn body_of(line: [u8]) -> [u8]? {
 
 type Damage { at: Int }
 
-// `bytes` ends with a line or with the file, and comes from the position `from` in the file.
-fn page_of(bytes: [u8], from: Size, file_size: Size) -> LogPage fails Damage {
-  require from + bytes.size <= file_size
+// `bytes` comes from the position `from` in the file, which has lines at least up to `known_end`.
+fn page_of(bytes: [u8], from: Size, known_end: Size) -> LogPage fails Damage {
+  require from + bytes.size <= known_end
   claim if succeeds and result.has_more {
-    from < file_size and (bytes.is_empty() or result.next > from)
+    from < known_end and (bytes.is_empty() or result.next > from)
   }
 
   // Each line that it moves past gives an entry, and no whole line is left behind.
@@ -114,15 +123,39 @@ fn page_of(bytes: [u8], from: Size, file_size: Size) -> LogPage fails Damage {
     used += length + 1
   }
 
-  LogPage { entries, next: from + used, has_more: from + used < file_size }
+  LogPage { entries, next: from + used, has_more: from + used < known_end }
 }
 
-// Returns a page of lines, and the file's size, or none if the lock is busy.
-fn read_lines(file: grants.File, from: Size) -> (List<u8>, Size)? fails io.Error {
-  claim if succeeds and result is some((bytes, size)) {
-    from + bytes.size <= size and (from == size or bytes.size > 0)
-  }
+// Saved lines, and a position that the file's lines are known to reach.
+data Lines { bytes: List<u8>, known_end: Size }
 
+fn FolderLog.read_lines(self, from: Size) -> Lines fails io.Error {
+  claim if succeeds { from + result.bytes.size <= result.known_end }
+  claim if succeeds and from < result.known_end { result.bytes.size > 0 }
+
+  // A writer may cut off a torn line while this is looking at it.
+  inner = @open(file => inner_page(file, from)) catch io.Error { reason: :changed, .. } { none }
+  lines = inner else return @in_turn(file => last_page(file, from))
+  _ = tasks.sleep(0s)  // That didn't wait, so a long log would hold up this core's other tasks.
+  lines
+}
+
+// Reads a page without the lock, or returns none if no whole line comes after that page.
+fn inner_page(file: grants.File, from: Size) -> Lines? fails io.Error {
+  claim never uses files except [files.read]
+
+  size = size_of(file)
+  end = try end_of_line(file, min(from + page_bytes, size), size)
+  known_end = try end_of_line(file, end, size)
+  bytes = read_range(file, from, end)
+
+  // If the page's own newline wasn't saved when it was found, a longer line may have replaced it.
+  if bytes.ends_with("\n") { Lines { bytes, known_end } } else { none }
+}
+
+// Reads all the remaining lines, or returns none if the lock is busy. That includes any that were
+// added while it waited, or busy writers could keep a reader from ever getting to the end.
+fn last_page(file: grants.File, from: Size) -> Lines? fails io.Error {
   // It only writes under the lock, syncs what it wrote, and cuts nothing off.
   claim before grants.File.write_at(_, _, _) { is_locked() }
   claim if succeeds { has_synced_every_write() }
@@ -131,17 +164,16 @@ fn read_lines(file: grants.File, from: Size) -> (List<u8>, Size)? fails io.Error
   if not try_lock(file, :exclusive) { return none }
   size = size_of(file)
   if from > size { fail file.error(:changed) }
-  end = end_of_line(file, min(from + page_bytes, size), size)
-  bytes = read_range(file, from, end)
+  end = max(start_of_line(file, size), from)
 
   // If the log's last line vanished after this, its reader would have a position and a label cursor
   // that the log doesn't.
-  if bytes.find_last('\n') is some(offset) and end_of_line(file, end, size) == size {
-    write_newline(file, from + offset + 1)
+  if end > from {
+    write_newline(file, end)
     file.sync()
   }
 
-  (bytes, size)
+  Lines { bytes: read_range(file, from, end), known_end: end }
 }
 
 spec fn is_locked() -> Bool {
@@ -207,17 +239,17 @@ fn start_of_line(file: grants.File, at: Size) -> Size fails io.Error {
   0
 }
 
-// Returns the position after the first newline from `at` on, or the file's size if there's none.
-fn end_of_line(file: grants.File, at: Size, size: Size) -> Size fails io.Error {
+// Returns the position after the first newline from `at` on, if there is one.
+fn end_of_line(file: grants.File, at: Size, size: Size) -> Size? fails io.Error {
   require at <= size
-  claim if succeeds { at <= result <= size }
+  claim if succeeds and result is some(end) { at < end <= size }
 
   for start in at..size by search_bytes {
     piece = read_range(file, start, min(start + search_bytes, size))
     if piece.find('\n') is some(offset) { return start + offset + 1 }
   }
 
-  size
+  none
 }
 
 fn read_range(file: grants.File, start: Size, end: Size) -> List<u8> fails io.Error {

@@ -1,7 +1,7 @@
 import cores
 import grants { fake_folder }
 import sim
-import system { Disk, FakeDisk, Fs }
+import system { Disk, FakeDisk, Fs, OpenFile }
 import unix { FileControl, FileInfo }
 import ./calibrator { Label, Prediction, Pulled }
 
@@ -135,6 +135,38 @@ test "damage anywhere is reported at its line, and no writer erases it" (
 test "a whole line that isn't an entry is damage, even at the end" {
   overwrite(each("{checksum("[]")} []\n", "\n", line_of(entry("a")).replace(`"a"`, `"x"`)))
   expect PredictionLog.read(0) == :failed("predictions.log is damaged at byte 0")
+}
+
+// Stands for a writer on another core, which replaces the file's end after some reads.
+data Rewriter { after_reads: Int, at: Size, lines: Text }
+
+Rewriter is Disk {
+  fn read_at(self, file: OpenFile, at: Int, edit into: [u8]) -> Disk.read_at {
+    if Disk.read_at.calls.size == @after_reads {
+      expect Disk.resize(file, @at) == :done and Disk.write_at(file, @at, @lines) == :done
+    }
+
+    Disk.read_at(file, at, edit into)
+  }
+
+  forward open, open_like, open_to_change, open_above, save_target, draft, draft_in_turn, draft_like
+  forward create_to_replace, publish, copy_range, read_at_yielding, write_at, sync, sync_yielding
+  forward resize, reserve, truncate_and_reopen, size, stat_file, lock, is_locked, sync_parent
+  forward unlink, keep_open, free_space, close, real_path
+}
+
+test "a read isn't misled by a writer that replaces an unsaved line while it looks" {
+  first = entry("a".repeat(page_bytes - 1000))
+  unsaved = line_of(entry("u".repeat(2 * search_bytes)))
+
+  // It's either torn, or has a newline that a failed sync will lose, and a torn line after that.
+  tail = each(unsaved.trim_end(), unsaved) + "t".repeat(2 * search_bytes)
+  overwrite(line_of(first) + tail)
+  added = [each(1, 3 * search_bytes), search_bytes].map(size => entry("b".repeat(size)))
+  lines = added.map(one => line_of(one)).join("")
+  with Disk = Rewriter { after_reads: each(0..4), at: line_of(first).size, lines } {
+    with PredictionLog = FolderLog.new(fake_folder()) { expect read_all() == [first] + added }
+  }
 }
 
 test "a log that has shrunk under its reader is reported" {
