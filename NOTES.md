@@ -42,7 +42,7 @@ None.
 - FolderLog ignores a last line that has no newline, since a crash can leave one, and the next writer removes it. Any other bad line makes every read fail with its byte offset, until someone mends or deletes that line. Writers carry on after it.
 - FolderLog syncs the log's last line before it gives that to a reader, so a refit can fail while the disk can't be written. Only that last page waits for a turn, and it has all that was logged meanwhile, however large.
 - Calls that share a log's folder take turns, on any core and in any process. They wait in two groups, and within a group their order is open. Another process can take up to 2 ms to notice its turn.
-- A waiter whose core is busy, or whose process is suspended, holds up the calls behind it, as the one that has the lock does.
+- A waiter whose core is busy, or whose process is suspended, can hold up the calls behind it, as the one that has the lock does. Or it can miss its group's turn, and then waits for the next.
 - A FolderLog that can't use the two files for taking turns, or an older version, still shares the log safely. But it has no place in a group, so it can be passed over, or pass others.
 - A `record` that fails may still have logged its batch, whole.
 - FolderLog refuses one batch of 1 GiB or more, since it couldn't read that back.

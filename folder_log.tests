@@ -210,6 +210,19 @@ test "a burst of writers doesn't crowd out the one that has the lock" {
   expect read_all().size == ids.size
 }
 
+// The system goes through all of a file's locks at each call, so thousands would make calls time
+// out.
+test "a long line of waiters keeps few files open and locked" {
+  _ = tasks.all(
+    () => {
+      _ = tasks.sleep(90ms)
+      expect Disk.open_count() <= 3  // That's the log, and a waiter in each group.
+    },
+    () => tasks.each_index(100, n => add("{n}")),
+    () => hold_lock(100ms),
+  )
+}
+
 test "a waiter that gives up doesn't hold up the ones before it" {
   started = Clock.now()
   _ = tasks.all(
@@ -331,6 +344,27 @@ test "waiters that are stopped don't keep their places" {
   add("last")
   expect Clock.now() - started < 50ms
   expect read_all() == [entry("last")]
+}
+
+test "if the waiter that keeps trying is stopped, another soon takes over" {
+  sim.allow_panics(1)
+  held = each(20ms, 100ms)
+  started = Clock.now()
+  _ = tasks.all(
+    () => tasks.each_index(3, n => {
+      _ = tasks.sleep(1ms)
+      add("{n}")
+    }),
+    () => tasks.isolated(() => tasks.each_index(2, n => {
+      _ = tasks.sleep(if n == 0 { 5ms } else { held / 2 })
+      if n == 1 { panic("the other task was the last to try") }
+      add("stopped")
+    })) catch tasks.StopReport(_) {},
+    () => hold_lock(held),
+  )
+
+  expect Clock.now() - started < 300ms
+  expect read_all().size == 3
 }
 
 test "a caller that's lent only the log's own file can share it with others" {

@@ -8,6 +8,10 @@
 // shared lock on its group's file, which ends even if it's killed. The first file's size says which
 // group is open, and either will do after a crash. They only decide the order, and never who may
 // have the lock.
+//
+// The system goes through all of a file's locks at each call, so thousands of them would be slow.
+// A newcomer that has to wait only locks the file once it tries again, and a member that sleeps for
+// long closes it. Those that are awake keep the group from looking empty.
 
 must only panic explicitly
 
@@ -19,7 +23,8 @@ import tasks
 const group_files: [Str; 2] = ["predictions.turn-0", "predictions.turn-1"]
 const first_delay = 100us
 const longest_delay = 2ms
-const longest_wait = 1s  // This covers a wake that's missed, as when a task is stopped by a panic.
+const first_rest = 25ms
+const longest_rest = 1s
 
 type Group = Int where 0 <= it <= 1
 
@@ -36,11 +41,11 @@ pub fn Turns.wait_for<T: Owned>(
 ) -> T? fails io.Error {
   group = open_group(folder) catch _ { 0 }  // `wait_in` deals with files that can't be used.
   answer = @wait_in(group, folder, attempt) catch e {
-    @pass_on(group, folder)
+    @leave(group, folder)
     fail e
   }
 
-  @pass_on(group, folder)
+  @leave(group, folder)
   answer
 }
 
@@ -50,44 +55,52 @@ fn Turns.wait_in<T: Owned>(
   folder: grants.Writable,
   attempt: fn() -> T? fails io.Error,
 ) -> T? fails io.Error {
-  folder.with_open(group_files[group], durable: false, file => {
-    // This only has to wait while someone looks at whether the group is empty.
-    while not try_lock(file, :shared) {
-      if tasks.sleep(first_delay) is not :woke { return none }
+  line = @lines[group]
+  loop {
+    answer = folder.with_open(group_files[group], durable: false, file => {
+      var member = Member { group }
+      line.retry(() => member.attempt_in_turn(folder, file, attempt))
+    }) catch e {
+      if not group_files.any(name => e.path.starts_with(name)) { fail e }
+
+      // A caller may be allowed the log and no other file. It goes without a place in a group.
+      line.retry(attempt)
     }
 
-    @lines[group].retry(() => attempt_in_turn(group, folder, attempt))
-  }) catch e {
-    if not group_files.any(name => e.path.starts_with(name)) { fail e }
-
-    // A caller may be allowed the log and no other file. It goes without a place in a group.
-    @lines[group].retry(attempt)
+    if answer is not none or not tasks.may_wait() { return answer }
+    line.rest()
   }
 }
 
-fn attempt_in_turn<T: Owned>(
-  group: Group,
+type Member { group: Group, is_newcomer: Bool = true, has_lock: Bool = false }
+
+fn Member.attempt_in_turn<T: Owned>(
+  edit self,
   folder: grants.Writable,
+  group_file: grants.File,
   attempt: fn() -> T? fails io.Error,
 ) -> T? fails io.Error {
-  if open_group(folder) != group { return attempt() }
-  other = 1 - group
-  if not is_empty(other, folder) { return none }
+  other = 1 - @group
+  is_open = open_group(folder) == @group
+  is_turn = not is_open or is_empty(other, folder)
+
+  // This lock is only busy while someone looks at whether the group is empty.
+  if not @has_lock and (is_turn or not @is_newcomer) { @has_lock = try_lock(group_file, :shared) }
+  @is_newcomer = false
+  if not (is_turn and @has_lock) { return none }
 
   // The group is only closed once a member has to wait, so a lone caller writes nothing here.
   answer = attempt()
-  if answer is none {
+  if answer is none and is_open {
     folder.with_open(group_files[0], durable: false, file => file.resize(other))
   }
 
   answer
 }
 
-fn Turns.pass_on(self, group: Group, folder: grants.Writable) {
-  @lines[group].wake_next()
+fn Turns.leave(self, group: Group, folder: grants.Writable) {
   was_last = is_empty(group, folder) catch _ { true }  // A needless wake does no harm.
-  if was_last { @lines[1 - group].wake_next() }
-  _ = tasks.sleep(0s)  // Otherwise a task in a loop would have the lock again before the next runs.
+  if was_last { @lines[1 - group].pass_on() }
 }
 
 fn open_group(folder: grants.Writable) -> Group fails io.Error {
@@ -114,16 +127,41 @@ fn Line.new() -> Line {
   Line { freed: tasks.Notify.new(), tried: tasks.Notify.new() }
 }
 
-fn Line.wake_next(self) { @freed.wake_one() }
-
+// Returns none if the task is canceled or out of time, or if it may rest, since another is trying.
 fn Line.retry<T: Owned>(self, attempt: fn() -> T? fails io.Error) -> T? fails io.Error {
-  var delay = first_delay
-  loop {
-    if attempt() is some(answer) { return answer }
+  var delay = first_delay, answer: T? = none
+  while tasks.may_wait() {
+    answer = attempt() catch e {
+      @pass_on()
+      fail e
+    }
+
+    if answer is not none { break }
     @tried.wake_all()
-    is_relieved = @tried.watch(others => @freed.wait(delay) is :timed_out and others.was_woken())
-    if is_relieved { _ = @freed.wait(longest_wait) }
-    if not tasks.may_wait() { return none }
+
+    // Two tasks that try at once on different cores can each take the other for its relief.
+    if @is_relieved_after(delay) and @is_relieved_after(first_rest) { return none }
     delay = min(delay * 2, longest_delay)
   }
+
+  @pass_on()
+  answer
+}
+
+// It ends if nobody is trying any more, as when a wake was missed, or a panic stopped a task.
+fn Line.rest(self) {
+  var time = first_rest
+  while @is_relieved_after(time) { time = min(time * 2, longest_rest) }
+}
+
+// Waits to be woken. Returns true if the time ran out, and another task tried meanwhile.
+fn Line.is_relieved_after(self, time: Duration) -> Bool {
+  @tried.watch(others => @freed.wait(time) is :timed_out and others.was_woken())
+}
+
+// The next task on this core runs before this returns. So it has its lock on the group's file
+// before this one's ends, and a task in a loop can't have another turn first.
+fn Line.pass_on(self) {
+  @freed.wake_one()
+  _ = tasks.sleep(0s)
 }
