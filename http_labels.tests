@@ -1,7 +1,7 @@
 import grants { FakeSite }
 import json
 import web
-import ./calibrator { Calibrator, Label, Policy }
+import ./calibrator { Calibrator, Label, Policy, Prediction }
 
 with calibrator
 
@@ -28,6 +28,32 @@ test "a pull follows the service's cursors, which can't change the address" {
   }
 
   expect site.sent.map(request => request.path) == ["/labels?cursor=", "/labels?cursor=1%26x%3D%2F"]
+}
+
+test "a page whose labels are null is empty, but one with no labels at all is refused" {
+  var site = FakeSite {
+    replies: [
+      `{"labels":[{"id":"a","outcome":"positive"}],"cursor":"1","has_more":true}`,
+      `{"labels":null,"cursor":"2","has_more":false}`,
+      `{"cursor":"3","has_more":false}`,
+      `{"labels":[],"cursor":"2","has_more":false}`,
+    ].map(body => web.reply(200, body)),
+  }
+
+  calibrator.record(["a", "b"].map(id => Prediction { id, score: 0.5, at: Moment.epoch() }))
+  policy = Policy { grace_period: 48h, half_life: 24h, early_labels: :hold, smoothing: 10 }
+  var model = Calibrator.new(policy)
+  now = Moment.epoch() + 48h
+  with grants.Site = edit site, LabelSource = HttpLabels {} {
+    expect model.retrain(now) succeeds
+    expect model.probability(0.5) == 0.5
+    expect model.retrain(now) fails :label_source(_)
+    expect model.probability(0.5) == 0.5
+    model.pull()
+  }
+
+  expect site.sent.map(request => request.path)
+    == ["", "1", "2", "2"].map(cursor => "/labels?cursor={cursor}")
 }
 
 test "a page may have fields that we don't know" {
