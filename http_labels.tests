@@ -83,6 +83,29 @@ test "an error or a bad page is never taken for an empty one" {
   expect fetch_from(reply) is :failed(_)
 }
 
+test "a page is taken just when all its fields are there, and only its labels may be null" {
+  one_label = `[{"id":"a","outcome":"positive"}]`
+  good_labels = each(some(one_label), `[]`, `null`, none)
+  labels = good_labels else each(some(`[null]`), `[{"id":"a","outcome":null}]`, `{}`, `""`, none)
+  cursor = each(some(`"1"`), `null`, none)
+  has_more = each(some(`true`), `null`, none)
+  fields = [("labels", labels), ("cursor", cursor), ("has_more", has_more)]
+  members = fields.filter_map(((name, value)) => "{json.quote(name)}:{try value}")
+  answer = fetch_from(web.reply(200, "\{{members.join(",")}}"))
+
+  if good_labels is not none and cursor == `"1"` and has_more == `true` {
+    expected: List<Label> = if labels == one_label {
+      [Label { id: "a", outcome: :positive }]
+    } else {
+      []
+    }
+
+    expect answer == :page(LabelPage { labels: expected, cursor: "1", has_more: true })
+  } else {
+    expect answer is :failed(_)
+  }
+}
+
 data SilentSite {}
 
 SilentSite is grants.Site {
