@@ -39,6 +39,9 @@ pub fn Turns.wait_for<T: Owned>(
   folder: grants.Writable,
   attempt: fn() -> T? fails io.Error,
 ) -> T? fails io.Error {
+  // Only `attempt` opens any file but the groups' own.
+  claim before grants.Writable.with_open(name: name) { group_files.has(name) } except [attempt]
+
   group = open_group(folder) catch _ { 0 }  // `wait_in` deals with files that can't be used.
   answer = @wait_in(group, folder, attempt) catch e {
     @leave(group, folder)
