@@ -26,7 +26,7 @@ import ./turns { Turns, try_lock }
 const file_name = "predictions.log"
 
 // A page ends with the line that passes this, unless it's the last page.
-const page_bytes = 1 << 20  // Each page but the last ends with the line that takes it past this.
+const page_bytes = 1 << 20
 const search_bytes = 4096
 
 pub type FolderLog { folder: grants.Writable, turns: Turns }
