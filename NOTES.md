@@ -46,6 +46,7 @@ None.
 - A FolderLog that can't use the two files for taking turns, or an older version, still shares the log safely. But it has no place in a group, so it can be passed over, or pass others.
 - A `record` that fails may still have logged its batch, whole.
 - FolderLog refuses one batch of 1 GiB or more, since it couldn't read that back.
-- A call to the log or the label source fails after 30 seconds. HttpLabels also has the web client's limits, so a page can be at most 16 MiB. `grants.allow` refuses a cursor of over 1,985 bytes once it's escaped, or one with a NUL, and every pull then fails.
+- A call to the log or the label source fails after 30 seconds. HttpLabels also has the web client's limits, so its reply has only 10 seconds, and can be at most 16 MiB. `grants.allow` refuses a cursor of over 1,985 bytes once it's escaped, or one with a NUL, and every pull then fails.
 - A pull fails if the source says that it has more, and gives a cursor that this pull has already asked for.
+- A source whose last page has an empty cursor has its whole feed logged again at every pull. Nothing counts twice, but the log grows each time.
 - Retraining is due at once after a restart, and if the clock has been set back to before the last retrain.
