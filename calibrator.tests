@@ -1,4 +1,5 @@
 import tasks
+import ./tests/helpers { problem_of }
 
 with calibrator
 
@@ -264,4 +265,20 @@ test "neither a clock that was set back nor a refit puts off retraining" {
   expect model.retrain_if_due(now, 6h) is not none
   _ = model.refit(now + 5h)
   expect model.retrain_if_due(now + 6h, 6h) is not none
+}
+
+test "an empty batch is recorded even while the log is down" {
+  PredictionLog.is_down = true
+  expect record([]) succeeds
+}
+
+test "a problem says what failed, and why" {
+  var model = Calibrator.new(policy)
+  LabelSource.is_down = true
+  expect problem_of(() => model.retrain(Clock.now()))
+    == "the label source failed: the stand-in is down"
+
+  PredictionLog.is_down = true
+  expect problem_of(() => model.refit(Clock.now()))
+    == "the prediction log failed: the stand-in is down"
 }

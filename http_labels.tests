@@ -2,6 +2,7 @@ import grants { FakeSite }
 import json
 import web
 import ./calibrator { Calibrator, Label, Policy, Prediction }
+import ./tests/helpers { problem_of }
 
 with calibrator
 
@@ -54,6 +55,16 @@ test "a page whose labels are null is empty, but one with no labels at all is re
 
   expect site.sent.map(request => request.path)
     == ["", "1", "2", "2"].map(cursor => "/labels?cursor={cursor}")
+}
+
+test "a retrain's problem says that a reply had no list of labels" {
+  site = FakeSite { replies: [web.reply(200, `{"cursor":"3","has_more":false}`)] }
+  var model = Calibrator.new(Policy { grace_period: 48h, half_life: 24h, early_labels: :hold })
+  with grants.Site = take site, LabelSource = HttpLabels {} {
+    expect problem_of(() => model.retrain(Clock.now()))
+      == "the label source failed: "
+        + "labels: the response isn't the expected JSON: it has no list of labels"
+  }
 }
 
 test "a page may have fields that we don't know" {

@@ -1,8 +1,8 @@
 // Each model, and each of its segments, has a map of its own.
 
 import calibrator {
-  Calibrator, Estimate, Evidence, LabelSource, Policy, Prediction, PredictionLog, Probability,
-  Score, Tally,
+  Calibrator, Counts, Estimate, Evidence, LabelSource, Policy, Prediction, PredictionLog,
+  Probability, Score, Tally,
 }
 import tasks
 
@@ -53,6 +53,25 @@ test "models are listed in order of name, and the unnamed one is today's" {
   expect fit.models()[""].counts == Tally { labeled_positive: 1, presumed_negative: 1 }
   expect fit.models()[""].curve == fit.curve
   expect maps.probability(0.5) == 0.5 and maps.lookup(0.5, "")?.probability == 0.5
+}
+
+test "the unnamed model is listed only once it has a prediction" {
+  predict("v1", "a", 0.5)
+  label_positive("z")
+  var maps = Calibrator.new(policy)
+  first = maps.retrain(hour(48))
+  expect first.models().keys() == ["v1"] and first.counts.unmatched_labels == 1
+
+  predict("", "z", 0.5, segment: "uk", at: hour(47))
+  second = maps.retrain(hour(48))
+  expect second.models().keys() == ["", "v1"] and second.counts.unmatched_labels == 0
+  unnamed = second.models()[""]
+  uk = unnamed.segments["uk"]
+  expect unnamed.counts == Tally { pending: 1 } and unnamed.curve is none
+  expect uk.counts == Tally { pending: 1 } and uk.curve is none
+
+  _ = maps.retrain(hour(95))
+  expect maps.lookup(0.5, "", "uk") == by_segment(1.0) and maps.lookup(0.5, "v1") == by_model(0.0)
 }
 
 test "a failure keeps every model's map" {
@@ -194,4 +213,18 @@ test "a minimum is met exactly, and a date far in the future fades nothing" {
   var maps = Calibrator.new(Policy { ..policy, early_labels: :count, min_evidence })
   _ = maps.retrain(hour(48))
   expect maps.lookup(0.5, "v1", "uk") == if min_evidence <= 3 { by_segment(0.5) } else { none }
+}
+
+test "a refit at a past time uses later labels, but no later prediction" {
+  for id in ["a", "b"] { predict("", id, 0.5) }
+  predict("", "c", 0.5, at: hour(60))
+  var maps = Calibrator.new(policy)
+  _ = maps.retrain(hour(48))
+  expect maps.probability(0.5) == 0.0
+
+  for id in ["a", "c"] { label_positive(id) }
+  _ = maps.retrain(hour(200))
+  expect maps.refit(hour(48)).counts
+    == Counts { labeled_positive: 1, presumed_negative: 1, pending: 1 }
+  expect maps.probability(0.5) == 0.5
 }

@@ -222,3 +222,24 @@ test "steps that are equal once they're smoothed are smoothed as one" {
   log_orders(0.9, 1, 1)
   expect_steps(retrained(hour(48)).curve, [(0.1, 1.0 / 9.0), (0.5, 3.0 / 11.0)])
 }
+
+test "a thin segment falls back to its model's smoothed map" {
+  for id in ["a", "b", "c"] { predict(id, 0.2, segment: "uk") }
+  predict("d", 0.8, segment: "uk")
+  label_positive("d")
+  predict("e", 0.2, segment: "fr")
+  predict("f", 0.8, segment: "fr")
+  var maps = Calibrator.new(Policy { ..policy, min_evidence: 1, smoothing: 2 })
+  _ = maps.retrain(hour(48))
+
+  for (segment, score, expected) in [
+    ("uk", 0.2, 1.0 / 10.0),
+    ("uk", 0.8, 1.0 / 2.0),
+    ("fr", 0.2, 1.0 / 18.0),
+    ("fr", 0.8, 1.0 / 3.0),
+  ] {
+    estimate = maps.lookup(score, "", segment) else panic("there's no map")
+    expect is_about(estimate.probability, expected)
+    expect (estimate.map is :segment) == (segment == "uk")
+  }
+}
