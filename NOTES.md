@@ -41,6 +41,6 @@ None.
 - A damaged line makes every read fail with its byte offset, until someone mends or deletes that line. Writers carry on after it.
 - One batch of 1 GiB or more is refused, since it couldn't be read back.
 - The log's last line is synced before a reader is given it, so a refit can fail while the disk can't be written. Only that last page waits for a turn, and it has all that was logged meanwhile, however large.
-- Calls wait for their turns in two groups, and within a group their order is open. Another process can take up to 2 ms to notice its turn.
-- A waiter whose core is busy, or whose process is suspended, can hold up the calls behind it, as the one that has the lock does. Or it can miss its group's turn, and then waits for the next.
-- A FolderLog that can't use the two files for taking turns, or an older version, still shares the log safely. But it has no place in a group, so it can be passed over, or pass others.
+- Calls wait for their turns in two cohorts, and within a cohort their order is open. Another process can take up to 2 ms to notice its turn.
+- A waiter whose core is busy, or whose process is suspended, can hold up the calls behind it, as the one that has the lock does. Or it can miss its cohort's turn, and then waits for the next.
+- A FolderLog that can't use the two files for taking turns, or an older version, still shares the log safely. But it has no place in a cohort, so it can be passed over, or pass others.

@@ -73,7 +73,6 @@ pub FolderLog is PredictionLog {
 fn FolderLog.in_turn<T: Owned>(self, attempt: fn(grants.File) -> T? fails io.Error) -> T
     fails io.Error {
   @turns.wait_for(@folder, () => @open(attempt))
-    else fail io.Error { path: file_name, reason: :canceled }
 }
 
 fn FolderLog.open<T: Owned>(self, work: fn(grants.File) -> T fails io.Error) -> T fails io.Error {

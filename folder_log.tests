@@ -204,7 +204,7 @@ test "a burst of writers doesn't crowd out the one that has the lock" {
   ids = List.filled_by(100, n => "{n}")
   _ = tasks.all(() => tasks.map(ids, id => add(id)), () => hold_lock(100ms))
 
-  // Each call tries the log's lock up to three times, and its group's files' four times. One of
+  // Each call tries the log's lock up to three times, and its cohort's files' four times. One of
   // them also tries every 2 ms, after a few quicker tries.
   expect Disk.lock.calls.size <= (3 + 4) * ids.size + 50
   expect read_all().size == ids.size
@@ -212,11 +212,11 @@ test "a burst of writers doesn't crowd out the one that has the lock" {
 
 // The system goes through all of a file's locks at each call, so thousands would make calls time
 // out.
-test "a long line of waiters keeps few files open and locked" {
+test "a long queue of waiters keeps few files open and locked" {
   _ = tasks.all(
     () => {
       _ = tasks.sleep(90ms)
-      expect Disk.open_count() <= 3  // That's the log, and a waiter in each group.
+      expect Disk.open_count() <= 3  // That's the log, and a waiter in each cohort.
     },
     () => tasks.each_index(100, n => add("{n}")),
     () => hold_lock(100ms),
@@ -334,7 +334,7 @@ test "waiters that are stopped don't keep their places" {
   _ = tasks.all(
     () => tasks.isolated(() => tasks.each_index(3, n => {
       _ = tasks.sleep(10ms * (n + 1))
-      if n == 2 { panic("both groups have a waiter now") }
+      if n == 2 { panic("both cohorts have a waiter now") }
       add("stopped")
     })) catch tasks.StopReport(_) {},
     () => hold_lock(100ms),
@@ -382,7 +382,7 @@ test "a caller that's lent only the log's own file can share it with others" {
   expect read_all().size == 4
 }
 
-test "the log works whatever has become of a group's file" {
+test "the log works whatever has become of a cohort's file" {
   name = each("predictions.turn-0", "predictions.turn-1")
   match each(0..3) {
     0 => fake_folder().make_folders(name)
