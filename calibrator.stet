@@ -12,6 +12,7 @@ import json { Json }
 import ./fitting
 import ./history { History }
 import ./isotonic
+import ./results
 
 pub type Score = isotonic.Score
 pub type Probability = isotonic.Probability
@@ -27,14 +28,14 @@ pub type EarlyLabels = history.EarlyLabels
 pub type MinEvidence = history.MinEvidence
 pub type Smoothing = isotonic.Smoothing
 pub type Standing = history.Standing
-pub type Fit = fitting.Fit
-pub type Counts = fitting.Counts
-pub type ModelFit = fitting.ModelFit
-pub type SegmentFit = fitting.SegmentFit
-pub type Tally = fitting.Tally
-pub type Evidence = fitting.Evidence
-pub type Estimate = fitting.Estimate
-pub type MapKind = fitting.MapKind
+pub type Fit = results.Fit
+pub type Counts = results.Counts
+pub type ModelFit = results.ModelFit
+pub type SegmentFit = results.SegmentFit
+pub type Tally = results.Tally
+pub type Evidence = results.Evidence
+pub type Estimate = results.Estimate
+pub type MapKind = results.MapKind
 
 // `cursor` stands for the place just after these labels, and `has_more` says that there are more
 // there now.
