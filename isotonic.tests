@@ -1,3 +1,5 @@
+import ./tests/helpers { expect_steps }
+
 fn sample(score: Score, outcome: Outcome, weight: Weight = 1.0) -> Sample {
   Sample { score, outcome, weight }
 }
@@ -79,11 +81,6 @@ test "the fit is the best one, for any scores and weights" (samples: Samples) {
 fn tied(score: Score, positives: Size, negatives: Size) -> List<Sample> {
   List.filled(positives, sample(score, :positive))
     + List.filled(negatives, sample(score, :negative))
-}
-
-fn expect_steps(curve: Curve, expected: [(F64, F64)]) {
-  expect curve.steps.map(step => step.from) == expected.map(((from, _)) => from)
-  for i, step in curve.steps { expect step.probability.is_near(expected[i].1, 1e-12) }
 }
 
 expect fit([], smoothing: 5) is none

@@ -31,6 +31,20 @@ data Machine {
   seen: List<Entry> = [],
 }
 
+// Each of these two calls has a FolderLog of its own, as a new process would. They can't share a
+// helper that takes a closure, since its `with` wouldn't reach the closure's calls.
+fn append_to(edit disk: FakeDisk, entry: Entry) -> PredictionLog.append {
+  with Fs, Disk, FileInfo, FileControl = edit disk, PredictionLog = FolderLog.new(fake_folder()) {
+    PredictionLog.append(entry)
+  }
+}
+
+fn read_from(edit disk: FakeDisk) -> PredictionLog.read {
+  with Fs, Disk, FileInfo, FileControl = edit disk, PredictionLog = FolderLog.new(fake_folder()) {
+    PredictionLog.read(0)
+  }
+}
+
 const bytes_around_id = 82
 
 fn Machine.write(edit self, writer: Writer) {
@@ -43,13 +57,7 @@ fn Machine.append(edit self, entry: Entry, writer: Writer) {
 
   @disk.syncs_before_failure = writer.good_syncs
   @disk.snapshot_at = writer.killed_after else -1
-  var is_saved = false
-  with Fs, Disk, FileInfo, FileControl = edit @disk {
-    with PredictionLog = FolderLog.new(fake_folder()) {
-      is_saved = PredictionLog.append(entry) is :saved
-    }
-  }
-
+  is_saved = append_to(edit @disk, entry) is :saved
   if writer.good_syncs is none { expect is_saved }
   if @disk.has_snapshot() {
     @disk = @disk.at_snapshot()
@@ -62,27 +70,19 @@ fn Machine.append(edit self, entry: Entry, writer: Writer) {
 }
 
 fn Machine.read_all(edit self) -> List<Entry> {
-  with Fs, Disk, FileInfo, FileControl = edit @disk {
-    with PredictionLog = FolderLog.new(fake_folder()) {
-      answer = PredictionLog.read(0)
-      :page(page) = answer else panic("the log can't be read: {answer}")
-      expect not page.has_more
-      page.entries
-    }
-  }
+  answer = read_from(edit @disk)
+  :page(page) = answer else panic("the log can't be read: {answer}")
+  expect not page.has_more
+  page.entries
 }
 
 // One read, whose syncs fail after `good_syncs`. Only then may it fail.
 fn Machine.read(edit self, good_syncs: Syncs?) {
   @disk.syncs_before_failure = good_syncs
-  with Fs, Disk, FileInfo, FileControl = edit @disk {
-    with PredictionLog = FolderLog.new(fake_folder()) {
-      if PredictionLog.read(0) is :page(page) {
-        @seen = page.entries
-      } else {
-        expect good_syncs is not none
-      }
-    }
+  if read_from(edit @disk) is :page(page) {
+    @seen = page.entries
+  } else {
+    expect good_syncs is not none
   }
 
   @disk.syncs_before_failure = none
@@ -173,18 +173,18 @@ test "a label isn't lost when a running calibrator has read a page that was neve
   page = Pulled { labels: [Label { id: "a", outcome: :positive }], cursor: "1" }
   machine.append(:labels(page), Writer { length: :short, good_syncs: 1, killed_after: each(0..8) })
 
-  with Fs, Disk, FileInfo, FileControl = edit machine.disk {
-    with PredictionLog = FolderLog.new(fake_folder()) {
-      _ = running.refit(Clock.now())
-      Disk.drop_cache()
-      calibrator.record(["a", "b"].map(id => Prediction { id, score: 0.5, at: Moment.epoch() }))
-      LabelSource.send("b", :positive, :late(0s))
-      fit = running.retrain(Clock.now())
+  // The running calibrator keeps one FolderLog throughout.
+  with Fs, Disk, FileInfo, FileControl = edit machine.disk,
+      PredictionLog = FolderLog.new(fake_folder()) {
+    _ = running.refit(Clock.now())
+    Disk.drop_cache()
+    calibrator.record(["a", "b"].map(id => Prediction { id, score: 0.5, at: Moment.epoch() }))
+    LabelSource.send("b", :positive, :late(0s))
+    fit = running.retrain(Clock.now())
 
-      var restarted = Calibrator.new(policy)
-      expect restarted.retrain(Clock.now()).counts.labeled_positive == 2
-      expect restarted.fit?.counts == fit.counts
-    }
+    var restarted = Calibrator.new(policy)
+    expect restarted.retrain(Clock.now()).counts.labeled_positive == 2
+    expect restarted.fit?.counts == fit.counts
   }
 }
 

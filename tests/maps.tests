@@ -1,31 +1,21 @@
 // Each model, and each of its segments, has a map of its own.
 
 import calibrator {
-  Calibrator, Counts, Estimate, Evidence, LabelSource, Policy, Prediction, PredictionLog,
-  Probability, Score, Tally,
+  Calibrator, Counts, Estimate, Evidence, LabelSource, Policy, PredictionLog, Probability, Tally,
 }
 import tasks
+import ./helpers { hour, label_positive, policy, predict }
 
 with calibrator
-
-const policy = Policy { grace_period: 48h, half_life: 24h, early_labels: :hold }
-
-fn hour(n: Int) -> Moment { Moment.epoch() + 1h * n }
-
-fn predict(model: Str, id: Str, score: Score, segment: Str = "", at: Moment = hour(0)) {
-  calibrator.record([Prediction { id, score, at, model, segment }])
-}
-
-fn label_positive(id: Str) { LabelSource.send(id, :positive, :late(0s)) }
 
 fn by_segment(probability: Probability) -> Estimate { Estimate { probability, map: :segment } }
 fn by_model(probability: Probability) -> Estimate { Estimate { probability, map: :model } }
 
 test "one label serves two models, and no other model borrows their maps" {
-  predict("v1", "a", 0.2)
-  predict("v1", "b", 0.8)
-  predict("v2", "a", 0.9)
-  predict("v2", "b", 0.1)
+  predict("a", 0.2, model: "v1")
+  predict("b", 0.8, model: "v1")
+  predict("a", 0.9, model: "v2")
+  predict("b", 0.1, model: "v2")
   LabelSource.send("a", :positive, :twice(0s, 0s))
   var maps = Calibrator.new(policy)
   expect maps.lookup(0.5, "v1") is none
@@ -43,8 +33,8 @@ test "one label serves two models, and no other model borrows their maps" {
 }
 
 test "models are listed in order of name, and the unnamed one is today's" {
-  for model in ["é", "v2", "", "v10", "V3", " "] { predict(model, "a", 0.5) }
-  predict("", "b", 0.5)
+  for model in ["é", "v2", "", "v10", "V3", " "] { predict("a", 0.5, model: model) }
+  predict("b", 0.5)
   label_positive("a")
   var maps = Calibrator.new(policy)
   fit = maps.retrain(hour(48))
@@ -56,13 +46,13 @@ test "models are listed in order of name, and the unnamed one is today's" {
 }
 
 test "the unnamed model is listed only once it has a prediction" {
-  predict("v1", "a", 0.5)
+  predict("a", 0.5, model: "v1")
   label_positive("z")
   var maps = Calibrator.new(policy)
   first = maps.retrain(hour(48))
   expect first.models().keys() == ["v1"] and first.counts.unmatched_labels == 1
 
-  predict("", "z", 0.5, segment: "uk", at: hour(47))
+  predict("z", 0.5, at: hour(47), segment: "uk")
   second = maps.retrain(hour(48))
   expect second.models().keys() == ["", "v1"] and second.counts.unmatched_labels == 0
   unnamed = second.models()[""]
@@ -75,13 +65,13 @@ test "the unnamed model is listed only once it has a prediction" {
 }
 
 test "a failure keeps every model's map" {
-  for model in ["", "v1", "v2"] { predict(model, "a", 0.5) }
+  for model in ["", "v1", "v2"] { predict("a", 0.5, model: model) }
   var maps = Calibrator.new(policy)
   fit = maps.retrain(hour(48))
 
   label_positive("a")
   maps.pull()
-  predict("v3", "a", 0.5)
+  predict("a", 0.5, model: "v3")
   if each(false, true) { LabelSource.is_down = true } else { PredictionLog.is_down = true }
   expect maps.retrain(hour(49)) fails _
   expect maps.fit == fit and maps.lookup(0.5, "v3") is none
@@ -89,9 +79,9 @@ test "a failure keeps every model's map" {
 }
 
 test "each model's first prediction stands, with its segment and its time" {
-  predict("v1", "a", 0.5, segment: "uk")
-  predict("v2", "a", 0.5, at: hour(24))
-  predict("v1", "a", 0.9, segment: "fr")
+  predict("a", 0.5, model: "v1", segment: "uk")
+  predict("a", 0.5, at: hour(24), model: "v2")
+  predict("a", 0.9, model: "v1", segment: "fr")
   var maps = Calibrator.new(policy)
   models = maps.retrain(hour(48)).models()
   expect maps.standing("a", hour(48), model: "v1") == :presumed_negative
@@ -106,10 +96,10 @@ test "each model's first prediction stands, with its segment and its time" {
 
 test "a segment uses its own map once it has an example, and never another model's" {
   model = each("", "v1")
-  predict(model, "a", 0.5, segment: "uk")
-  predict(model, "b", 0.5, segment: "fr", at: hour(1))
-  predict(model, "c", 0.5)
-  predict("v2", "a", 0.5, segment: "fr")
+  predict("a", 0.5, model: model, segment: "uk")
+  predict("b", 0.5, at: hour(1), model: model, segment: "fr")
+  predict("c", 0.5, model: model)
+  predict("a", 0.5, model: "v2", segment: "fr")
   label_positive("a")
   var maps = Calibrator.new(policy)
   segments = maps.retrain(hour(48)).models()[model].segments
@@ -120,9 +110,9 @@ test "a segment uses its own map once it has an example, and never another model
 }
 
 test "a segment that has gone quiet keeps the map of its own examples" {
-  predict("v1", "a", 0.5, segment: "uk")
-  predict("v1", "b", 0.5, segment: "uk")
-  predict("v1", "c", 0.5, segment: "fr", at: hour(50_000))
+  predict("a", 0.5, model: "v1", segment: "uk")
+  predict("b", 0.5, model: "v1", segment: "uk")
+  predict("c", 0.5, at: hour(50_000), model: "v1", segment: "fr")
   label_positive("a")
   var maps = Calibrator.new(policy)
   _ = maps.retrain(hour(60_000))
@@ -131,8 +121,8 @@ test "a segment that has gone quiet keeps the map of its own examples" {
 }
 
 test "a copy of the result gives scoring tasks the same lookups, whatever is refitted later" {
-  predict("v1", "a", 0.5, segment: "uk")
-  predict("v1", "b", 0.5)
+  predict("a", 0.5, model: "v1", segment: "uk")
+  predict("b", 0.5, model: "v1")
   label_positive("a")
   var maps = Calibrator.new(policy)
   fit = maps.retrain(hour(48))
@@ -145,9 +135,9 @@ test "a copy of the result gives scoring tasks the same lookups, whatever is ref
 }
 
 test "a thin segment falls back to its model's map, and does so again when its evidence fades" {
-  for n in 0..2 { predict("v1", "uk{n}", 0.5, segment: "uk") }
-  for n in 0..4 { predict("v1", "fr{n}", 0.5, segment: "fr") }
-  for n in 0..4 { predict("v1", "{n}", 0.5) }
+  for n in 0..2 { predict("uk{n}", 0.5, model: "v1", segment: "uk") }
+  for n in 0..4 { predict("fr{n}", 0.5, model: "v1", segment: "fr") }
+  for n in 0..4 { predict("{n}", 0.5, model: "v1") }
   label_positive("uk0")
   var maps = Calibrator.new(Policy { ..policy, min_evidence: 1 })
   _ = maps.retrain(hour(48))
@@ -159,7 +149,7 @@ test "a thin segment falls back to its model's map, and does so again when its e
   expect maps.lookup(0.5, "v1", "fr") == by_segment(0.25)
   expect maps.lookup(0.5, "v1", "de") == by_model(0.2)
 
-  predict("v1", "new", 0.5, at: hour(24))
+  predict("new", 0.5, at: hour(24), model: "v1")
   _ = maps.retrain(hour(71))
   expect maps.lookup(0.5, "v1", "uk") == by_segment(0.5)
   expect maps.lookup(0.5, "v1", "fr") == by_segment(0.25)
@@ -176,7 +166,7 @@ test "a thin segment falls back to its model's map, and does so again when its e
 }
 
 test "positives alone aren't enough" {
-  for id in ["a", "b", "c"] { predict("", id, 0.5) }
+  for id in ["a", "b", "c"] { predict(id, 0.5) }
   label_positive("a")
   counting = Policy { ..policy, early_labels: :count }
   var maps = Calibrator.new(Policy { ..counting, min_evidence: 1 })
@@ -194,10 +184,10 @@ test "positives alone aren't enough" {
 }
 
 test "another model's newer examples fade nothing" {
-  predict("v1", "a", 0.2)
-  predict("v1", "b", 0.8)
+  predict("a", 0.2, model: "v1")
+  predict("b", 0.8, model: "v1")
   label_positive("b")
-  predict("v2", "c", 0.5, at: hour(2000))
+  predict("c", 0.5, at: hour(2000), model: "v2")
   var maps = Calibrator.new(Policy { ..policy, half_life: 1h, min_evidence: 1 })
   models = maps.retrain(hour(2048)).models()
   expect models["v1"].evidence == Evidence { positive: 1.0, negative: 1.0 }
@@ -206,8 +196,8 @@ test "another model's newer examples fade nothing" {
 }
 
 test "a minimum is met exactly, and a date far in the future fades nothing" {
-  for n in 0..6 { predict("v1", "{n}", 0.5, segment: "uk") }
-  predict("v1", "future", 0.5, segment: "uk", at: hour(900_000))
+  for n in 0..6 { predict("{n}", 0.5, model: "v1", segment: "uk") }
+  predict("future", 0.5, at: hour(900_000), model: "v1", segment: "uk")
   for id in ["0", "1", "2", "future"] { label_positive(id) }
   min_evidence = each(0, 3, 4, Int.max_value())
   var maps = Calibrator.new(Policy { ..policy, early_labels: :count, min_evidence })
@@ -216,8 +206,8 @@ test "a minimum is met exactly, and a date far in the future fades nothing" {
 }
 
 test "a refit at a past time uses later labels, but no later prediction" {
-  for id in ["a", "b"] { predict("", id, 0.5) }
-  predict("", "c", 0.5, at: hour(60))
+  for id in ["a", "b"] { predict(id, 0.5) }
+  predict("c", 0.5, at: hour(60))
   var maps = Calibrator.new(policy)
   _ = maps.retrain(hour(48))
   expect maps.probability(0.5) == 0.0

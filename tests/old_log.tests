@@ -1,15 +1,14 @@
 // Opens a log that was written before predictions had models or segments.
 
-import calibrator { Calibrator, Counts, Fit, LabelSource, Policy, Prediction, PredictionLog }
+import calibrator { Calibrator, Counts, Fit, LabelSource, Prediction, PredictionLog }
 import grants { fake_folder }
 import system { Disk, FakeDisk, Fs }
 import unix { FileControl, FileInfo }
 import calibrator/folder_log { FolderLog }
+import ./helpers { policy }
 
 with Fs, Disk, FileInfo, FileControl = FakeDisk.new()
 with PredictionLog = FolderLog.new(fake_folder())
-
-const policy = Policy { grace_period: 48h, half_life: 24h, early_labels: :hold }
 
 // These lines are exactly as that version wrote them.
 const old_lines: List<Text> = [

@@ -1,36 +1,41 @@
 // A policy's smoothing pulls each step toward its map's overall rate.
 
 import calibrator {
-  Calibrator, Counts, Curve, Evidence, Label, LabelPage, LabelSource, Policy, Prediction, Score,
+  Calibrator, Counts, Evidence, Fit, Label, LabelPage, LabelSource, Policy, Prediction, Score,
+  Smoothing,
 }
 import random
+import ./helpers { expect_steps, hour, label_positive, policy, predict }
 
 with calibrator
 
-const policy = Policy { grace_period: 48h, half_life: 24h, early_labels: :hold }
-
-fn hour(n: Int) -> Moment { Moment.epoch() + 1h * n }
-
-fn predict(id: Str, score: Score, at: Moment = hour(0), model: Str = "", segment: Str = "") {
-  calibrator.record([Prediction { id, score, at, model, segment }])
+// Logs some positives, and then some negatives, that are otherwise alike. An order that a test
+// labels later needs an id of its own, so it's logged by `predict`.
+fn log_orders(
+  score: Score,
+  positives: Size,
+  negatives: Size,
+  at: Moment = hour(0),
+  model: Str = "",
+  segment: Str = "",
+) {
+  ids = List.filled_by(positives + negatives, n => "{score} {at} {segment} {n}")
+  calibrator.record(ids.map(id => Prediction { id, score, at, model, segment }))
+  for id in ids[..positives] { label_positive(id) }
 }
 
-fn label_positive(id: Str) { LabelSource.send(id, :positive, :late(0s)) }
+fn retrained(now: Moment, smoothing: Smoothing = 10) -> Fit {
+  var maps = Calibrator.new(Policy { ..policy, smoothing })
+  maps.retrain(now)
+}
 
 fn is_about(probability: F64?, expected: F64) -> Bool {
   probability is some(found) and found.is_near(expected, 1e-12)
 }
 
-fn expect_steps(curve: Curve?, expected: [(F64, F64)]) {
-  steps = (curve else panic("there's no map")).steps
-  expect steps.map(step => step.from) == expected.map(((from, _)) => from)
-  for i, step in steps { expect is_about(step.probability, expected[i].1) }
-}
-
 test "the ends move in" {
-  predict("a", 0.2)
-  predict("b", 0.8)
-  label_positive("b")
+  log_orders(0.2, 0, 1)
+  log_orders(0.8, 1, 0)
   var maps = Calibrator.new(Policy { ..policy, smoothing: 2 }), plain = Calibrator.new(policy)
   expect_steps(maps.retrain(hour(48)).curve, [(0.2, 1.0 / 3.0), (0.8, 2.0 / 3.0)])
   _ = plain.retrain(hour(48))
@@ -45,11 +50,8 @@ test "the ends move in" {
 }
 
 test "added examples aren't evidence" {
-  for n in 0..100 {
-    predict("{n}", if n < 90 { 0.1 } else { 0.9 })
-  }
-
-  for n in 95..100 { label_positive("{n}") }
+  log_orders(0.1, 0, 90)
+  log_orders(0.9, 5, 5)
   var maps = Calibrator.new(Policy { ..policy, smoothing: 20 })
   fit = maps.retrain(hour(48))
   expect is_about(maps.probability(0.1), 1.0 / 110.0) and is_about(maps.probability(0.9), 0.2)
@@ -62,8 +64,8 @@ test "added examples aren't evidence" {
 }
 
 test "equal neighbors are one step" {
-  for (id, score) in [("a", 0.1), ("b", 0.2), ("c", 0.3), ("d", 0.9)] { predict(id, score) }
-  label_positive("d")
+  for score in [0.1, 0.2, 0.3] { log_orders(score, 0, 1) }
+  log_orders(0.9, 1, 0)
   var maps = Calibrator.new(Policy { ..policy, smoothing: 1 })
   expect_steps(maps.retrain(hour(48)).curve, [(0.1, 1.0 / 16.0), (0.9, 5.0 / 8.0)])
   for score in [0.1, 0.2, 0.3] { expect is_about(maps.probability(score), 1.0 / 16.0) }
@@ -71,9 +73,8 @@ test "equal neighbors are one step" {
 }
 
 test "an older example is pulled further" {
-  predict("a", 0.2)
-  predict("b", 0.8, at: hour(24))
-  label_positive("b")
+  log_orders(0.2, 0, 1)
+  log_orders(0.8, 1, 0, at: hour(24))
   var maps = Calibrator.new(Policy { ..policy, smoothing: 1 })
   for now in [72, 500] {
     _ = maps.retrain(hour(now))
@@ -82,10 +83,9 @@ test "an older example is pulled further" {
 }
 
 test "each map has its own rate and worths" {
-  predict("a", 0.2, model: "v1", segment: "uk")
-  predict("b", 0.8, model: "v1", segment: "uk")
-  for id in ["c", "d"] { predict(id, 0.2, at: hour(24), model: "v1") }
-  label_positive("b")
+  log_orders(0.2, 0, 1, model: "v1", segment: "uk")
+  log_orders(0.8, 1, 0, model: "v1", segment: "uk")
+  log_orders(0.2, 0, 2, at: hour(24), model: "v1")
   var maps = Calibrator.new(Policy { ..policy, smoothing: 2 })
   fit = maps.retrain(hour(72))
 
@@ -103,7 +103,7 @@ test "each map has its own rate and worths" {
 }
 
 test "one outcome, and then a late label" {
-  predict("a", 0.2)
+  log_orders(0.2, 0, 1)
   predict("b", 0.8)
   var maps = Calibrator.new(Policy { ..policy, smoothing: 5 })
   _ = maps.retrain(hour(48))
@@ -115,22 +115,18 @@ test "one outcome, and then a late label" {
 }
 
 test "one order at the top never looks safer than the orders below it" {
-  for n in 0..619 {
-    predict("{n}", if n < 100 { 0.8 } else { 0.1 })
-  }
-
-  predict("top", 0.9)
-  for n in 0..30 { label_positive("{n}") }
-  label_positive("top")
+  log_orders(0.8, 30, 70)
+  log_orders(0.1, 0, 519)
+  log_orders(0.9, 1, 0)
   var maps = Calibrator.new(Policy { ..policy, smoothing: 20 })
   expect_steps(maps.retrain(hour(48)).curve, [(0.1, 1.0 / 539.0), (0.8, 32.0 / 121.0)])
   expect maps.probability(0.9) == maps.probability(0.8)
 }
 
 test "a step that rests on one ancient example adds nothing to the step that it joins" {
-  predict("ancient", 0.1)
-  for (id, score) in [("a", 0.5), ("b", 0.5), ("c", 0.9)] { predict(id, score, at: hour(20_000)) }
-  for id in ["b", "c"] { label_positive(id) }
+  log_orders(0.1, 0, 1)
+  log_orders(0.5, 1, 1, at: hour(20_000))
+  log_orders(0.9, 1, 0, at: hour(20_000))
   var maps = Calibrator.new(Policy { ..policy, smoothing: 3 })
   expect_steps(maps.retrain(hour(20_048)).curve, [(0.1, 3.0 / 5.0), (0.9, 3.0 / 4.0)])
 }
@@ -154,18 +150,6 @@ test "20,000 orders whose risk runs from 0.2% to 30% give ends that a team can u
   expect 0.0002 < steps[0].probability < 0.01
   expect 0.2 < steps[steps.size - 1].probability < 0.4
   for i in 1..steps.size { expect steps[i - 1].probability < steps[i].probability }
-}
-
-// Logs some positives, and then some negatives, with one score and time.
-fn log_orders(score: Score, positives: Size, negatives: Size, at: Moment = hour(0)) {
-  ids = List.filled_by(positives + negatives, n => "{score} {at} {n}")
-  calibrator.record(ids.map(id => Prediction { id, score, at }))
-  for id in ids[..positives] { label_positive(id) }
-}
-
-fn retrained(now: Moment, smoothing: calibrator.Smoothing = 10) -> calibrator.Fit {
-  var maps = Calibrator.new(Policy { ..policy, smoothing })
-  maps.retrain(now)
 }
 
 test "neighbors with the same rate are one step, however their rates round" {
@@ -224,11 +208,9 @@ test "steps that are equal once they're smoothed are smoothed as one" {
 }
 
 test "a thin segment falls back to its model's smoothed map" {
-  for id in ["a", "b", "c"] { predict(id, 0.2, segment: "uk") }
-  predict("d", 0.8, segment: "uk")
-  label_positive("d")
-  predict("e", 0.2, segment: "fr")
-  predict("f", 0.8, segment: "fr")
+  log_orders(0.2, 0, 3, segment: "uk")
+  log_orders(0.8, 1, 0, segment: "uk")
+  for score in [0.2, 0.8] { log_orders(score, 0, 1, segment: "fr") }
   var maps = Calibrator.new(Policy { ..policy, min_evidence: 1, smoothing: 2 })
   _ = maps.retrain(hour(48))
 
