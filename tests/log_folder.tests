@@ -4,20 +4,15 @@ import calibrator { Calibrator, LabelSource, PredictionLog }
 import grants { fake_folder }
 import system { Disk, FakeDisk, Fs }
 import unix { FileControl, FileInfo }
-import calibrator/folder_log { FolderLog }
+import /folder_log { FolderLog, contents, overwrite }
 import ./helpers { hour, label_positive, policy, predict, problem_of }
 
 with calibrator
 with Fs, Disk, FileInfo, FileControl = FakeDisk.new()
 with PredictionLog = FolderLog.new(fake_folder())
 
-const log_name = "predictions.log"
-
 const line_of_a: Text =
   `bd199625 {"predictions":[{"id":"a","score":0.2,"at":"1970-01-01T00:00:00.000Z"}]}` + "\n"
-
-fn contents() -> List<u8> { fake_folder().readable.read(log_name) }
-fn overwrite(bytes: [u8]) { fake_folder().save(log_name, bytes) }
 
 test "the log's own file is a whole backup" {
   predict("a", 0.2)

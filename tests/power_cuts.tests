@@ -1,12 +1,103 @@
-// Gives FolderLog's writers several faults in a row, which a simulation seldom does.
+// What FolderLog keeps through power cuts, failed syncs and killed writers.
 
 import calibrator {
   Calibrator, Entry, Label, LabelSource, Policy, Prediction, PredictionLog, Pulled,
 }
 import grants { fake_folder }
+import sim
 import system { Disk, FakeDisk, Fs }
 import unix { FileControl, FileInfo }
-import calibrator/folder_log { FolderLog }
+import /folder_log { FolderLog, add, contents, entry_of, line_for, overwrite, read_all }
+
+with Fs, Disk, FileInfo, FileControl = FakeDisk.new()
+with PredictionLog = FolderLog.new(fake_folder())
+
+// Remembers which entries were confirmed, through a crash.
+port Confirmed {
+  add(id: Str)
+}
+
+shared type Confirmations { ids: List<Text> = [] }
+
+Confirmations is Confirmed {
+  fn add(edit self, id: Str) { @ids.push(id) }
+}
+
+test "a confirmed entry survives crashes, a failing disk and a power cut"
+    with Confirmed = Confirmations {} {
+  add("first")
+  simulate(() => sim.with_crashes(() => {
+    for id in ["a", "b".repeat(5000), "c"] {
+      if PredictionLog.append(entry_of(id)) is :saved { Confirmed.add(id) }
+    }
+  }))
+
+  Disk.restart(Sim.below(9))
+  add("last")
+  entries = read_all()
+  expect entries.first() == entry_of("first") and entries.last() == entry_of("last")
+  expect Confirmed.ids.all(id => entries.has(entry_of(id)))
+}
+
+test "a line whose sync failed is dropped, and doesn't spoil the next" {
+  add("first")
+  Disk.syncs_before_failure = 0
+  expect PredictionLog.append(entry_of("a".repeat(5000))) is :failed(_)
+  Disk.syncs_before_failure = none
+  add("last")
+  Disk.restart(0)
+  expect read_all() == [entry_of("first"), entry_of("last")]
+}
+
+test "a line isn't confirmed if its newline's sync failed, but it's kept whole" {
+  add("first")
+  Disk.syncs_before_failure = 1
+  expect PredictionLog.append(entry_of("a".repeat(5000))) is :failed(_)
+  Disk.syncs_before_failure = none
+  add("last")
+  Disk.restart(0)
+  expect read_all() == [entry_of("first"), entry_of("a".repeat(5000)), entry_of("last")]
+}
+
+test "the first entry survives a power cut, even if a reader made the file" {
+  if each(false, true) { expect read_all().is_empty() }
+  add("first")
+  Disk.restart(0)
+  expect read_all() == [entry_of("first")]
+}
+
+test "a power cut at any point in a write leaves a log that works" {
+  add("first")
+  long = entry_of("a".repeat(9000))
+  Disk.power_loss_after = each(0..6)
+  was_confirmed = PredictionLog.append(long) is :saved
+  Disk.restart(each(0..9))
+  add("last")
+  entries = read_all()
+  if was_confirmed or entries.has(long) {
+    expect entries == [entry_of("first"), long, entry_of("last")]
+  } else {
+    expect entries == [entry_of("first"), entry_of("last")]
+  }
+}
+
+test "a power cut while a torn line is being replaced doesn't turn it into damage" {
+  add("first")
+  torn = line_for(entry_of("t".repeat(1000))).replace("tt", "\u{0}\u{0}").replace("\n", " ")
+  overwrite(concat([contents(), torn]))
+  long = entry_of("a".repeat(9000))
+  Disk.power_loss_after = each(0..8)
+  was_confirmed = PredictionLog.append(long) is :saved
+  Disk.restart(each(0..200))  // Few seeds lose the cut and keep just part of the new line.
+  entries = read_all()
+  if was_confirmed or entries.has(long) {
+    expect entries == [entry_of("first"), long]
+  } else {
+    expect entries == [entry_of("first")]
+  }
+}
+
+// The remaining tests give writers several faults in a row, which a simulation seldom does.
 
 // The lines end at the edges of the disk's blocks, since a failed sync loses whole blocks.
 table Length  | bytes: Int {
