@@ -1,12 +1,10 @@
 // Weighted isotonic regression: the rising step function that's closest to a set of outcomes.
 
+part smoothing
+
 must only panic explicitly
 
 import json { Json }
-
-// Smoothing takes rates or probabilities that are closer than this for equal. Otherwise rounding,
-// or a faded sample, could split a step, and each part would be pulled further than the whole.
-const tolerance = 0.000001
 
 // Any finite number will do, since only the order of scores matters.
 pub type Score = F64 where it.is_finite()
@@ -74,21 +72,6 @@ fn Pool.rate(self) -> Probability {
   @positive / total
 }
 
-// What smoothing adds to each step: that many samples of weight 1, at this rate.
-data Padding { count: Smoothing, rate: Probability }
-
-// The padding is never kept in a pool, so a pool that's made of several still gets it only once.
-fn Pool.probability(self, padding: Padding?) -> Probability {
-  Padding { count, rate } = padding else return @rate()
-  padded = Pool {
-    from: @from,
-    positive: @positive + F64(count) * rate,
-    negative: @negative + F64(count) * (1.0 - rate),
-  }
-
-  padded.rate()
-}
-
 // Finds the curve with the least weighted squared error, by pooling adjacent violators, and then
 // smooths its steps.
 pub fn fit(take samples: List<Sample>, smoothing: Smoothing = 0) -> Curve? {
@@ -99,7 +82,7 @@ pub fn fit(take samples: List<Sample>, smoothing: Smoothing = 0) -> Curve? {
 
   // With no smoothing, the steps are just those that the pooling finds.
   claim if smoothing == 0 and result is some(curve) {
-    unsmoothed = rising(pools_by_score(old samples))
+    unsmoothed = join_neighbors(pools_by_score(old samples), 0.0, none)
     curve.steps.size == unsmoothed.size and every i, step in curve.steps {
       step.from == unsmoothed[i].from and step.probability == unsmoothed[i].rate()
     }
@@ -107,13 +90,14 @@ pub fn fit(take samples: List<Sample>, smoothing: Smoothing = 0) -> Curve? {
 
   // Nothing is pooled again unless the smoothed steps would fail to rise.
   claim if smoothing > 0 and result is some(curve) {
-    best = rising(pools_by_score(old samples))
-    distinct = rising(best, tolerance)
+    best = join_neighbors(pools_by_score(old samples), 0.0, none)
+    distinct = join_neighbors(best, tolerance, none)
     padding = Padding { count: smoothing, rate: overall_rate(best) }
     if is_rising(distinct, tolerance, padding) { identical(curve, curve_of(distinct, padding)) }
   }
 
-  // Smoothing leaves no two steps whose probabilities count as equal.
+  // Smoothing leaves no two steps whose probabilities count as equal. The millionth is written out,
+  // so that a slip in `tolerance` can't change the claim along with the code.
   claim if smoothing > 0 and result is some(curve) {
     every i in 1..curve.steps.size {
       curve.steps[i].probability - curve.steps[i - 1].probability >= 0.000001
@@ -121,12 +105,12 @@ pub fn fit(take samples: List<Sample>, smoothing: Smoothing = 0) -> Curve? {
   }
 
   if samples.is_empty() { return none }
-  best = rising(pools_by_score(samples))
-  if smoothing == 0 { return curve_of(best, none) }
+  best = best_fit(samples)
+  if smoothing == 0 { curve_of(best, none) } else { smoothed(best, smoothing) }
+}
 
-  // A light pool is pulled further than a heavy one, and may pass it, so they're pooled again.
-  padding = Padding { count: smoothing, rate: overall_rate(best) }
-  curve_of(rising(rising(best, tolerance), tolerance, padding), padding)
+fn best_fit(take samples: List<Sample>) -> List<Pool> {
+  join_neighbors(pools_by_score(samples), min_rise: 0.0, padding: none)
 }
 
 fn curve_of(pools: [Pool], padding: Padding?) -> Curve {
@@ -137,17 +121,9 @@ fn curve_of(pools: [Pool], padding: Padding?) -> Curve {
   }
 }
 
-fn overall_rate(pools: [Pool]) -> Probability {
-  require not pools.is_empty()
-
-  var whole = pools[0]
-  for pool in pools[1..] { whole = whole.joined(pool) }
-  whole.rate()
-}
-
 // Joins neighbors, lowest pair first, until each pool has a higher probability than the one before,
 // by at least `min_rise`.
-fn rising(parts: [Pool], min_rise: F64 = 0.0, padding: Padding? = none) -> List<Pool> {
+fn join_neighbors(parts: [Pool], min_rise: F64, padding: Padding?) -> List<Pool> {
   proved require is_in_order(parts)
 
   claim is_rising(result, min_rise, padding) and result.is_empty() == parts.is_empty()
@@ -161,7 +137,7 @@ fn rising(parts: [Pool], min_rise: F64 = 0.0, padding: Padding? = none) -> List<
 
     var pool = part
     while pools.last() is some(last)
-        and not rises(last.probability(padding), pool.probability(padding), min_rise) {
+        and not stay_apart(last.probability(padding), pool.probability(padding), min_rise) {
       decreases pools.size
       invariant is_rising(pools, min_rise, padding) and pool.from <= part.from
       invariant every earlier in pools { earlier.from < pool.from }
@@ -179,7 +155,7 @@ fn rising(parts: [Pool], min_rise: F64 = 0.0, padding: Padding? = none) -> List<
   pools
 }
 
-fn rises(low: Probability, high: Probability, min_rise: F64) -> Bool {
+fn stay_apart(low: Probability, high: Probability, min_rise: F64) -> Bool {
   low < high and high - low >= min_rise
 }
 
