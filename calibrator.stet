@@ -222,11 +222,11 @@ pub fn Calibrator.probability(self, score: Score) -> Probability? {
   (try fit.curve).probability(score)
 }
 
-pub proof fn never_decreases(model: Calibrator, low: Score, high: Score) {
+pub proof fn never_decreases(maps: Calibrator, low: Score, high: Score) {
   require low <= high
 
-  claim if model.probability(low) is some(lower) {
-    model.probability(high) is some(higher) and 0.0 <= lower <= higher <= 1.0
+  claim if maps.probability(low) is some(lower) {
+    maps.probability(high) is some(higher) and 0.0 <= lower <= higher <= 1.0
   }
 }
 

@@ -12,30 +12,30 @@ fn wait(time: Duration) { _ = tasks.sleep(time) }
 test "a logged prediction becomes a negative when its grace period ends" {
   start = Clock.now()
   record([Prediction { id: "a", score: 0.5, at: start }])
-  var model = Calibrator.new(policy)
-  expect model.probability(0.5) is none
+  var maps = Calibrator.new(policy)
+  expect maps.probability(0.5) is none
 
-  expect model.refit(start + 10h - 1us).counts == Counts { pending: 1 }
-  expect model.probability(0.5) is none
+  expect maps.refit(start + 10h - 1us).counts == Counts { pending: 1 }
+  expect maps.probability(0.5) is none
 
-  expect model.refit(start + 10h).counts == Counts { presumed_negative: 1 }
-  expect model.probability(0.5) == 0.0
+  expect maps.refit(start + 10h).counts == Counts { presumed_negative: 1 }
+  expect maps.probability(0.5) == 0.0
 }
 
 test "no call cuts a grace period short, however long it is" {
   grace_period = each(1us, 1s, 90 * 24h, 50 * 365 * 24h)
   start = Clock.now()
   record([Prediction { id: "a", score: 0.5, at: start }])
-  var model = Calibrator.new(Policy { ..policy, grace_period })
+  var maps = Calibrator.new(Policy { ..policy, grace_period })
 
   early = start + grace_period - 1us
-  expect model.refit(early).counts == Counts { pending: 1 }
-  expect model.retrain(early).counts == Counts { pending: 1 }
-  expect model.retrain_if_due(early, 0s)?.counts == Counts { pending: 1 }
-  expect model.standing("a", early) == :pending and model.probability(0.5) is none
+  expect maps.refit(early).counts == Counts { pending: 1 }
+  expect maps.retrain(early).counts == Counts { pending: 1 }
+  expect maps.retrain_if_due(early, 0s)?.counts == Counts { pending: 1 }
+  expect maps.standing("a", early) == :pending and maps.probability(0.5) is none
 
-  expect model.retrain_if_due(early + 1us, 0s)?.counts == Counts { presumed_negative: 1 }
-  expect model.standing("a", early + 1us) == :presumed_negative
+  expect maps.retrain_if_due(early + 1us, 0s)?.counts == Counts { presumed_negative: 1 }
+  expect maps.standing("a", early + 1us) == :presumed_negative
 }
 
 test "each model's prediction of an id has its own standing" {
@@ -46,12 +46,12 @@ test "each model's prediction of an id has its own standing" {
     Prediction { id: "a", score: 0.5, at: start + 5h, model: "v1", segment: "uk" },
   ])
 
-  var model = Calibrator.new(policy)
+  var maps = Calibrator.new(policy)
   now = start + 10h
-  expect model.refit(now).counts == Counts {}
-  expect model.standing("a", now, model: "v1") == :presumed_negative
-  expect model.standing("a", now, model: "v2") == :pending
-  expect model.standing("a", now) is none and model.standing("b", now, model: "v1") is none
+  expect maps.refit(now).counts == Counts {}
+  expect maps.standing("a", now, model: "v1") == :presumed_negative
+  expect maps.standing("a", now, model: "v2") == :pending
+  expect maps.standing("a", now) is none and maps.standing("b", now, model: "v1") is none
 }
 
 test "scores may be on any scale" {
@@ -61,22 +61,22 @@ test "scores may be on any scale" {
     if n >= 2 or n == -1 { LabelSource.send("{n}", :positive, :late(0s)) }
   }
 
-  var model = Calibrator.new(policy)
+  var maps = Calibrator.new(policy)
   wait(10h)
-  _ = model.retrain(Clock.now())
+  _ = maps.retrain(Clock.now())
   scores = [-F64.max_value(), -2.0 * unit, -unit, 1.5 * unit, 2.0 * unit, F64.max_value()]
   expected = [0.0, 0.0, 1.0 / 3.0, 1.0 / 3.0, 1.0, 1.0]
   for at, score in scores {
-    expect model.probability(score) is some(probability) and probability.is_near(expected[at], 1e-6)
+    expect maps.probability(score) is some(probability) and probability.is_near(expected[at], 1e-6)
   }
 }
 
 test "a refit reads every page of the log, and each only once" {
-  var model = Calibrator.new(policy)
+  var maps = Calibrator.new(policy)
   for n in 0..20 { predict("{n}") }
-  expect model.refit(Clock.now()).counts.pending == 20
+  expect maps.refit(Clock.now()).counts.pending == 20
   predict("one more")
-  expect model.refit(Clock.now()).counts.pending == 21
+  expect maps.refit(Clock.now()).counts.pending == 21
   expect PredictionLog.read.calls.map(call => call.args.from) == [0, 8, 16, 20]
 }
 
@@ -86,21 +86,21 @@ test "every prediction of a large batch counts, and every label of a large page"
   labels = List.filled_by(9000, n => Label { id: "{n + 3000}", outcome: :positive })
   LabelSource.fetch.answer_next(:page(LabelPage { labels, cursor: "end", has_more: false }))
 
-  var model = Calibrator.new(policy), restarted = Calibrator.new(policy)
-  fit = model.retrain(at + 10h)
+  var maps = Calibrator.new(policy), restarted = Calibrator.new(policy)
+  fit = maps.retrain(at + 10h)
   expect fit.counts == Counts { labeled_positive: 9000, presumed_negative: 3000 }
-  expect model.probability(0.5) == 0.75
+  expect maps.probability(0.5) == 0.75
   expect restarted.refit(at + 10h) == fit
 }
 
 test "a refit that fails partway through the log carries on from there" {
   for n in 0..20 { predict("{n}") }
-  var model = Calibrator.new(policy)
+  var maps = Calibrator.new(policy)
   PredictionLog.read.answer_next(PredictionLog.read(0))
   PredictionLog.read.answer_next(each(:failed("down"), :timed_out, :malformed))
-  expect model.refit(Clock.now()) fails :prediction_log(_)
-  expect model.fit is none
-  expect model.refit(Clock.now()).counts == Counts { pending: 20 }
+  expect maps.refit(Clock.now()) fails :prediction_log(_)
+  expect maps.fit is none
+  expect maps.refit(Clock.now()).counts == Counts { pending: 20 }
 }
 
 test "a prediction that may not have been saved is reported, and is safe to record again" {
@@ -108,17 +108,17 @@ test "a prediction that may not have been saved is reported, and is safe to reco
   expect predict("a") fails :prediction_log(_)
   predict("a")
   predict("a")
-  var model = Calibrator.new(policy)
-  expect model.refit(Clock.now()).counts == Counts { pending: 1 }
+  var maps = Calibrator.new(policy)
+  expect maps.refit(Clock.now()).counts == Counts { pending: 1 }
 }
 
 test "the previous fit stays if the log can't be read" {
   predict("a")
-  var model = Calibrator.new(policy)
-  fit = model.refit(Clock.now() + 10h)
+  var maps = Calibrator.new(policy)
+  fit = maps.refit(Clock.now() + 10h)
   PredictionLog.is_down = true
-  expect model.refit(Clock.now() + 20h) fails :prediction_log("the stand-in is down")
-  expect model.fit == fit
+  expect maps.refit(Clock.now() + 20h) fails :prediction_log("the stand-in is down")
+  expect maps.fit == fit
 }
 
 test "outcomes that come late, twice or never" {
@@ -127,20 +127,20 @@ test "outcomes that come late, twice or never" {
   LabelSource.send("late", :positive, :late(15h))
   LabelSource.send("twice", :positive, :twice(1h, 12h))
   LabelSource.send("never", :positive, :lost)
-  var model = Calibrator.new(policy)
+  var maps = Calibrator.new(policy)
 
   wait(9h)
-  expect model.retrain(Clock.now()).counts == Counts { labeled_positive: 1, pending: 2 }
+  expect maps.retrain(Clock.now()).counts == Counts { labeled_positive: 1, pending: 2 }
 
   wait(4h)
-  expect model.retrain(Clock.now()).counts == Counts { labeled_positive: 1, presumed_negative: 2 }
-  expect model.standing("late", Clock.now()) == :presumed_negative
-  expect model.probability(0.5) == 1.0 / 3.0
+  expect maps.retrain(Clock.now()).counts == Counts { labeled_positive: 1, presumed_negative: 2 }
+  expect maps.standing("late", Clock.now()) == :presumed_negative
+  expect maps.probability(0.5) == 1.0 / 3.0
 
   wait(3h)
-  expect model.retrain(Clock.now()).counts == Counts { labeled_positive: 2, presumed_negative: 1 }
-  expect model.standing("late", Clock.now()) == :labeled(:positive)
-  expect model.probability(0.5) == 2.0 / 3.0
+  expect maps.retrain(Clock.now()).counts == Counts { labeled_positive: 2, presumed_negative: 1 }
+  expect maps.standing("late", Clock.now()) == :labeled(:positive)
+  expect maps.probability(0.5) == 2.0 / 3.0
   expect LabelSource.delivered.map(label => label.id) == ["twice", "twice", "late"]
 }
 
@@ -164,35 +164,35 @@ test "a pull takes every page, and a restart carries on from the last one" {
 test "an outage of the label source doesn't turn its labels into negatives" {
   predict("a")
   LabelSource.send("a", :positive, :late(1h))
-  var model = Calibrator.new(policy)
-  fit = model.retrain(Clock.now())
+  var maps = Calibrator.new(policy)
+  fit = maps.retrain(Clock.now())
 
   wait(20h)
   LabelSource.fetch.answer_next(each(:failed("down"), :timed_out, :malformed))
-  expect model.retrain(Clock.now()) fails :label_source(_)
-  expect model.fit == fit
-  expect model.retrain(Clock.now()).counts == Counts { labeled_positive: 1 }
+  expect maps.retrain(Clock.now()) fails :label_source(_)
+  expect maps.fit == fit
+  expect maps.retrain(Clock.now()).counts == Counts { labeled_positive: 1 }
 }
 
 test "labels that couldn't be saved are pulled again" {
   predict("a")
   LabelSource.send("a", :positive, :late(0s))
-  var model = Calibrator.new(policy)
+  var maps = Calibrator.new(policy)
   PredictionLog.append.answer_next(:failed("full"))
-  expect model.pull() fails :prediction_log("full")
-  model.pull()
-  expect model.standing("a", Clock.now()) == :labeled(:positive)
+  expect maps.pull() fails :prediction_log("full")
+  maps.pull()
+  expect maps.standing("a", Clock.now()) == :labeled(:positive)
 }
 
 test "a last page's labels are saved, even if its cursor hasn't moved" {
   for id in ["a", "b"] { predict(id) }
-  var model = Calibrator.new(policy), restarted = Calibrator.new(policy)
+  var maps = Calibrator.new(policy), restarted = Calibrator.new(policy)
   cursor = each("", "today")
   for id in ["a", "b"] {
     labels: List<Label> = [Label { id, outcome: :positive }]
     LabelSource.fetch.answer_next(:page(LabelPage { labels, cursor, has_more: false }))
-    model.pull()
-    expect model.standing(id, Clock.now()) == :labeled(:positive)
+    maps.pull()
+    expect maps.standing(id, Clock.now()) == :labeled(:positive)
   }
 
   expect restarted.refit(Clock.now()).counts == Counts { labeled_positive: 2 }
@@ -213,11 +213,11 @@ test "an empty page doesn't end a pull, and its cursor is kept" {
 }
 
 test "logging an empty cursor pulls again the labels of a deleted entry" {
-  var model = Calibrator.new(policy), restarted = Calibrator.new(policy)
+  var maps = Calibrator.new(policy), restarted = Calibrator.new(policy)
   for id in ["a", "b"] {
     predict(id)
     LabelSource.send(id, :positive, :late(0s))
-    model.pull()
+    maps.pull()
   }
 
   _ = PredictionLog.entries.remove(1)
@@ -227,14 +227,14 @@ test "logging an empty cursor pulls again the labels of a deleted entry" {
 }
 
 test "a canceled call is reported as canceled, and not as a success or an outage" {
-  var model = Calibrator.new(policy)
+  var maps = Calibrator.new(policy)
   PredictionLog.append.answer_next(:canceled)
   expect predict("a") fails :canceled
   PredictionLog.read.answer_next(:canceled)
-  expect model.refit(Clock.now()) fails :canceled
+  expect maps.refit(Clock.now()) fails :canceled
   LabelSource.fetch.answer_next(:canceled)
-  expect model.retrain(Clock.now()) fails :canceled
-  expect model.fit is none
+  expect maps.retrain(Clock.now()) fails :canceled
+  expect maps.fit is none
 }
 
 test "a source whose pages go round in a circle is given up on" {
@@ -242,16 +242,16 @@ test "a source whose pages go round in a circle is given up on" {
     LabelSource.fetch.answer_next(:page(LabelPage { labels: [], cursor, has_more: true }))
   }
 
-  var model = Calibrator.new(policy)
-  expect model.pull() fails :label_source("its pages go round in a circle")
+  var maps = Calibrator.new(policy)
+  expect maps.pull() fails :label_source("its pages go round in a circle")
 }
 
 test "an hourly timer retrains once an interval, and makes up for an outage as soon as it can" {
   start = Clock.now()
-  var model = Calibrator.new(policy), retrained = List<Int>()
+  var maps = Calibrator.new(policy), retrained = List<Int>()
   for hour in 0..24 {
     LabelSource.is_down = 11 <= hour < 14
-    fit = model.retrain_if_due(start + 1h * hour, 6h) catch :label_source(_) { continue }
+    fit = maps.retrain_if_due(start + 1h * hour, 6h) catch :label_source(_) { continue }
     if fit is not none { retrained.push(hour) }
   }
 
@@ -260,11 +260,11 @@ test "an hourly timer retrains once an interval, and makes up for an outage as s
 
 test "neither a clock that was set back nor a refit puts off retraining" {
   now = Clock.now()
-  var model = Calibrator.new(policy)
-  _ = model.retrain(now + 9000h)
-  expect model.retrain_if_due(now, 6h) is not none
-  _ = model.refit(now + 5h)
-  expect model.retrain_if_due(now + 6h, 6h) is not none
+  var maps = Calibrator.new(policy)
+  _ = maps.retrain(now + 9000h)
+  expect maps.retrain_if_due(now, 6h) is not none
+  _ = maps.refit(now + 5h)
+  expect maps.retrain_if_due(now + 6h, 6h) is not none
 }
 
 test "an empty batch is recorded even while the log is down" {
@@ -273,12 +273,12 @@ test "an empty batch is recorded even while the log is down" {
 }
 
 test "a problem says what failed, and why" {
-  var model = Calibrator.new(policy)
+  var maps = Calibrator.new(policy)
   LabelSource.is_down = true
-  expect problem_of(() => model.retrain(Clock.now()))
+  expect problem_of(() => maps.retrain(Clock.now()))
     == "the label source failed: the stand-in is down"
 
   PredictionLog.is_down = true
-  expect problem_of(() => model.refit(Clock.now()))
+  expect problem_of(() => maps.refit(Clock.now()))
     == "the prediction log failed: the stand-in is down"
 }

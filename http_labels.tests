@@ -23,9 +23,9 @@ test "a pull follows the service's cursors, which can't change the address" {
     ],
   }
 
-  var model = Calibrator.new(Policy { grace_period: 1h, half_life: 1h, early_labels: :count })
+  var maps = Calibrator.new(Policy { grace_period: 1h, half_life: 1h, early_labels: :count })
   with grants.Site = edit site, LabelSource = HttpLabels {} {
-    expect model.retrain(Clock.now()).counts.unmatched_labels == 2
+    expect maps.retrain(Clock.now()).counts.unmatched_labels == 2
   }
 
   expect site.sent.map(request => request.path) == ["/labels?cursor=", "/labels?cursor=1%26x%3D%2F"]
@@ -43,14 +43,14 @@ test "a page whose labels are null is empty, but one with no labels at all is re
 
   calibrator.record(["a", "b"].map(id => Prediction { id, score: 0.5, at: Moment.epoch() }))
   policy = Policy { grace_period: 48h, half_life: 24h, early_labels: :hold, smoothing: 10 }
-  var model = Calibrator.new(policy)
+  var maps = Calibrator.new(policy)
   now = Moment.epoch() + 48h
   with grants.Site = edit site, LabelSource = HttpLabels {} {
-    expect model.retrain(now) succeeds
-    expect model.probability(0.5) == 0.5
-    expect model.retrain(now) fails :label_source(_)
-    expect model.probability(0.5) == 0.5
-    model.pull()
+    expect maps.retrain(now) succeeds
+    expect maps.probability(0.5) == 0.5
+    expect maps.retrain(now) fails :label_source(_)
+    expect maps.probability(0.5) == 0.5
+    maps.pull()
   }
 
   expect site.sent.map(request => request.path)
@@ -59,9 +59,9 @@ test "a page whose labels are null is empty, but one with no labels at all is re
 
 test "a retrain's problem says that a reply had no list of labels" {
   site = FakeSite { replies: [web.reply(200, `{"cursor":"3","has_more":false}`)] }
-  var model = Calibrator.new(Policy { grace_period: 48h, half_life: 24h, early_labels: :hold })
+  var maps = Calibrator.new(Policy { grace_period: 48h, half_life: 24h, early_labels: :hold })
   with grants.Site = take site, LabelSource = HttpLabels {} {
-    expect problem_of(() => model.retrain(Clock.now()))
+    expect problem_of(() => maps.retrain(Clock.now()))
       == "the label source failed: "
         + "labels: the response isn't the expected JSON: it has no list of labels"
   }

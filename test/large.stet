@@ -57,8 +57,8 @@ fn check_large_log() {
     .sum()
 
   now = Moment.epoch() + 100h
-  var model = Calibrator.new(policy), restarted = Calibrator.new(policy)
-  fit = model.retrain(now)
+  var maps = Calibrator.new(policy), restarted = Calibrator.new(policy)
+  fit = maps.retrain(now)
   expected = Counts {
     labeled_positive: positives,
     presumed_negative: batch_count * batch_size - positives,
@@ -66,7 +66,7 @@ fn check_large_log() {
 
   if fit.counts != expected { panic("the counts are {fit.counts}, and not {expected}") }
   if restarted.refit(now) != fit { panic("a restart changed the fit") }
-  check_rates(model)
+  check_rates(maps)
 
   var smooth = Calibrator.new(Policy { ..policy, smoothing: 5 })
   smoothed = smooth.refit(now)
@@ -81,10 +81,10 @@ fn check_large_log() {
   check_rates(smooth)
 }
 
-fn check_rates(model: Calibrator) {
+fn check_rates(maps: Calibrator) {
   for tenths in 0..=10 {
     score = F64(tenths) / 10.0
-    probability = model.probability(score) else panic("there's no curve")
+    probability = maps.probability(score) else panic("there's no curve")
     if not probability.is_near(score.powi(2), 0.02) { panic("{score} maps to {probability}") }
   }
 }

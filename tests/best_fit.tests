@@ -53,7 +53,7 @@ test "the fit of many predictions is the best one, for a short or a long half-li
 
   calibrator.record(predictions)
   LabelSource.fetch.answer_next(:page(LabelPage { labels, cursor: "end", has_more: false }))
-  var model = Calibrator.new(Policy { grace_period: 0s, half_life, early_labels: :hold })
-  curve = model.retrain(now).curve else panic("there's no curve")
+  var maps = Calibrator.new(Policy { grace_period: 0s, half_life, early_labels: :hold })
+  curve = maps.retrain(now).curve else panic("there's no curve")
   expect_best_fit(curve, totals.map((level, total) => (F64(level), total)))
 }

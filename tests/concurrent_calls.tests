@@ -18,26 +18,26 @@ test "no label is lost or counted twice, whatever fails" with calibrator {
 
   simulate(() => sim.with_crashes(() => {
     _ = tasks.map_index(2, _ => {
-      var model = Calibrator.new(policy)
+      var maps = Calibrator.new(policy)
       for _ in 0..2 {
         // A retrain may fail, but one that succeeds has every label.
-        fit = model.retrain(now) catch _ { continue }
+        fit = maps.retrain(now) catch _ { continue }
         expect fit.counts == Counts { labeled_positive: 3 }
       }
     })
   }))
 
-  var model = Calibrator.new(policy)
-  expect model.retrain(now).counts == Counts { labeled_positive: 3 }
+  var maps = Calibrator.new(policy)
+  expect maps.retrain(now).counts == Counts { labeled_positive: 3 }
 }
 
 test "a recorded prediction is kept, while others record and retrain" with calibrator {
   now = Clock.now()
   were_recorded = simulate(() => tasks.map(ids, id => {
     calibrator.record([prediction(id)]) catch _ { return false }
-    var trainer = Calibrator.new(policy)
-    _ = trainer.retrain(now) catch _ { return true }
-    expect trainer.standing(id, now) == :presumed_negative
+    var maps = Calibrator.new(policy)
+    _ = maps.retrain(now) catch _ { return true }
+    expect maps.standing(id, now) == :presumed_negative
     true
   }))
 
@@ -46,8 +46,8 @@ test "a recorded prediction is kept, while others record and retrain" with calib
     if not were_recorded[index] { calibrator.record([prediction(id)]) }
   }
 
-  var model = Calibrator.new(policy)
-  expect model.retrain(now).counts == Counts { presumed_negative: 3 }
+  var maps = Calibrator.new(policy)
+  expect maps.retrain(now).counts == Counts { presumed_negative: 3 }
 }
 
 test "models that score one id at the same time each keep their own prediction" with calibrator {
@@ -56,9 +56,9 @@ test "models that score one id at the same time each keep their own prediction" 
   now = Clock.now()
   _ = simulate(only: [], () => tasks.map(models, model => {
     calibrator.record([Prediction { ..prediction("a"), model, segment: "{model}-uk" }])
-    var trainer = Calibrator.new(policy)
-    expect trainer.retrain(now).models()[model].segments.keys() == ["{model}-uk"]
-    expect trainer.lookup(0.5, model, "{model}-uk")?.probability == 1.0
+    var maps = Calibrator.new(policy)
+    expect maps.retrain(now).models()[model].segments.keys() == ["{model}-uk"]
+    expect maps.lookup(0.5, model, "{model}-uk")?.probability == 1.0
   }))
 
   var restarted = Calibrator.new(policy)

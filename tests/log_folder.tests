@@ -39,8 +39,8 @@ test "the log's own file is a whole backup" {
 
 test "someone else's file with no newline reads as an empty log, and the first writer replaces it" {
   overwrite("hello")
-  var trainer = Calibrator.new(policy)
-  expect trainer.refit(hour(48)).models().is_empty()
+  var maps = Calibrator.new(policy)
+  expect maps.refit(hour(48)).models().is_empty()
   expect contents() == "hello".bytes
   predict("a", 0.2)
   expect contents() == line_of_a.bytes
@@ -50,8 +50,8 @@ test "someone else's file with a newline is kept, and is reported as damage" {
   overwrite("hello\n")
   predict("a", 0.2)
   expect contents() == concat(["hello\n", line_of_a])
-  var trainer = Calibrator.new(policy)
-  expect problem_of(() => trainer.refit(hour(48)))
+  var maps = Calibrator.new(policy)
+  expect problem_of(() => maps.refit(hour(48)))
     == "the prediction log failed: predictions.log is damaged at byte 0"
 }
 

@@ -32,7 +32,7 @@ test "one label serves two models, and no other model borrows their maps" {
   expect maps.probability(0.5) is none
 }
 
-test "models are listed in order of name, and the unnamed one is today's" {
+test "models are listed in order of name, and the Fit's own curve is the unnamed one's" {
   for model in ["é", "v2", "", "v10", "V3", " "] { predict("a", 0.5, model: model) }
   predict("b", 0.5)
   label_positive("a")
