@@ -263,19 +263,14 @@ pub fn Group.examples(self, policy: Policy, now: Moment) -> List<Example> {
     every i in 0..j { result[i].id != result[j].id }
   }
 
-  // None is left out once its grace period has passed.
-  claim every id, scored in @predictions {
-    if now - scored.at >= policy.grace_period {
-      any example in result { example.id == id }
-    }
-  }
-
-  // Before that, only a label can bring one in, and only if the policy says so.
+  // Until its grace period has passed, only a label can bring one in, and only if the policy says
+  // so.
   claim every example in result {
     policy.counts(example.at, @labels.has(example.id), now)
       and example.is_presumed == not @labels.has(example.id)
   }
 
+  // None is left out once its grace period has passed, or once such a label has brought it in.
   claim every id, scored in @predictions {
     if policy.counts(scored.at, @labels.has(id), now) {
       any example in result { example.id == id }
